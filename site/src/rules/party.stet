@@ -1,0 +1,129 @@
+// The rules of the game: who stands where, and what a step or a wave does to them.
+import ./brief
+import ./grid { Direction, Hand, Square }
+import ./room { Room }
+
+// A guest shuffles toward the hand that they `favor`, if there's room on that side.
+pub data Guest { at: Square, facing: Direction, favors: Hand, is_pink: Bool = false }
+
+pub type Move = step(Direction) | wave(Direction)
+
+// Here and in Status, a guest is known by their place in the party's list.
+pub type Reaction = fooled(Int) | chats(Int) | looks_elsewhere(Int) | nobody_there
+pub type Status = mingling | cornered(Int) | gone
+
+pub type Party {
+  pub readonly room: Room,
+  pub readonly you: Square,
+  pub readonly guests: List<Guest>,
+  pub readonly status: Status,
+}
+  // Everyone has a square of floor to themselves.
+  claim @room.is_floor(@you)
+  claim every guest in @guests { @room.is_floor(guest.at) and guest.at != @you }
+  claim stand_apart(@guests)
+  // You never get away while there's a witness.
+  claim if @status == :gone {
+    every guest in @guests { guest.is_pink }
+  }
+
+fn stand_apart(guests: [Guest]) -> Bool {
+  every i in 0..guests.size {
+    every j in 0..guests.size { i == j or guests[i].at != guests[j].at }
+  }
+}
+
+// This is none unless everyone has a square of floor to themselves.
+pub fn Party.of(room: Room, you: Square, guests: List<Guest>) -> Party? {
+  if not room.is_floor(you) or not stand_apart(guests) { return none }
+  if guests.any(guest => not room.is_floor(guest.at) or guest.at == you) { return none }
+  Party { room, you, guests, status: :mingling }
+}
+
+pub fn Party.is_all_pink(self) -> Bool { @guests.all(guest => guest.is_pink) }
+
+// Your own square counts as vacant. You're in front of anyone you fool, so never in their way.
+pub fn Party.is_vacant(self, square: Square) -> Bool {
+  @room.is_floor(square) and not @guests.any(guest => guest.at == square)
+}
+
+// Returns false if the move can't be made, and then nothing has changed.
+pub fn Party.play(edit self, move: Move) -> Bool {
+  claim if not result { identical(self, old self) }
+  claim if old @status != :mingling { not result }
+
+  if @status != :mingling { return false }
+  match move {
+    :step(direction) => @step(direction)
+    :wave(direction) => {
+      @wave(direction)
+      true
+    }
+  }
+}
+
+fn Party.step(edit self, direction: Direction) -> Bool {
+  if @you == @room.doormat() and direction == :north and @is_all_pink() {
+    @status = :gone
+  } else if @is_vacant(@you.next(direction)) {
+    @you = @you.next(direction)
+  } else {
+    return false
+  }
+
+  true
+}
+
+fn Party.wave(edit self, direction: Direction) {
+  match @reaction(@you, direction) {
+    :fooled(i) => @guests[i] = Guest { ..@guests[i], at: @landing(@guests[i]), is_pink: true }
+    :chats(i) => @status = :cornered(i)
+    :looks_elsewhere(_) | :nobody_there => return
+  }
+}
+
+// What would come of standing on `from` and waving in this direction.
+pub fn Party.reaction(self, from: Square, direction: Direction) -> Reaction {
+  claim every i, guest in @guests {
+    (result == :fooled(i))
+      == (brief.faces(guest, from)
+        and brief.is_seen(self, from, direction, guest)
+        and brief.has_someone_behind(self, guest))
+  }
+
+  claim every i, guest in @guests {
+    (result == :chats(i))
+      == (brief.faces(guest, from)
+        and brief.is_seen(self, from, direction, guest)
+        and not brief.has_someone_behind(self, guest))
+  }
+
+  i = @guests.find_where(guest => @can_see(from, direction, guest.at)) else return :nobody_there
+  seen = @guests[i]
+  if seen.facing != direction.opposite() { return :looks_elsewhere(i) }
+  if @guests.any(other => seen.at.leads_to(other.at, direction)) { :fooled(i) } else { :chats(i) }
+}
+
+pub fn Party.can_see(self, from: Square, direction: Direction, square: Square) -> Bool {
+  from.leads_to(square, direction)
+    and not @guests.any(guest => is_between(guest.at, from, square, direction))
+    and not @room.furniture.any(
+      piece => piece.kind.is_tall and is_between(piece.at, from, square, direction)
+    )
+}
+
+fn is_between(middle: Square, from: Square, to: Square, direction: Direction) -> Bool {
+  from.leads_to(middle, direction) and middle.leads_to(to, direction)
+}
+
+// The way that this guest would shuffle if they were fooled now, or none if they're wedged in.
+pub fn Party.shuffle(self, guest: Guest) -> Direction? {
+  favored = guest.facing.turned(guest.favors)
+  if @is_vacant(guest.at.next(favored)) { return favored }
+  if @is_vacant(guest.at.next(favored.opposite())) { return favored.opposite() }
+  none
+}
+
+pub fn Party.landing(self, guest: Guest) -> Square {
+  if @shuffle(guest) is some(direction) { guest.at.next(direction) } else { guest.at }
+}

@@ -1,0 +1,47 @@
+// Reads a party from a floor plan, which has a line for each row and a word for each square:
+//
+//     .      an empty square
+//     you    where you start
+//     cake   a piece of furniture, by its name
+//     <^     a guest, who faces the way of the first arrow and favors the way of the second
+//     <^*    the same guest, already pink
+import ./grid { Direction, Hand, Square }
+import ./party { Guest, Party }
+import ./room { Furniture, Piece, Room }
+
+pub fn parse(plan: Str, door: Int = 0) -> Party? {
+  rows = plan.lines().map(line => line.words().list())
+  width = (try rows.first()).size
+  if rows.any(row => row.size != width) { return none }
+
+  var room = Room { width, height: rows.size, door, furniture: [] }
+  var guests = List<Guest>()
+  var you: Square? = none
+  for at in room.squares() {
+    word = rows[at.y][at.x]
+    if word == "you" {
+      you = at
+    } else if Furniture.from_name(word) is some(kind) {
+      room.furniture.push(Piece { kind, at })
+    } else if word != "." {
+      guests.push(try parse_guest(word, at))
+    }
+  }
+
+  Party.of(room, try you, guests)
+}
+
+fn parse_guest(word: Str, at: Square) -> Guest? {
+  [first, second] = (word.strip_suffix("*") else word).bytes else return none
+  (facing, favored) = (try arrow(first), try arrow(second))
+  favors = try Hand.all.first_where(hand => facing.turned(hand) == favored)
+  Guest { at, facing, favors, is_pink: word.ends_with("*") }
+}
+
+table arrow(symbol: u8) -> Direction? {
+  '^'  => :north
+  '>'  => :east
+  'v'  => :south
+  '<'  => :west
+  else => none
+}

@@ -51,6 +51,34 @@ pub fn Party.is_vacant(self, square: Square) -> Bool {
 pub fn Party.play(edit self, move: Move) -> Bool {
   claim if not result { identical(self, old self) }
   claim if old @status != :mingling { not result }
+  claim @room == old @room and @guests.size == old @guests.size
+
+  // Whoever is fooled turns pink and lands where they were going to. Nobody else changes at all.
+  spec outcome = match move {
+    :wave(direction) if old @status == :mingling => (old self).reaction(old @you, direction)
+    else => Reaction.nobody_there
+  }
+
+  claim every i, guest in old @guests {
+    if outcome == :fooled(i) {
+      @guests[i] == Guest { ..guest, at: (old self).landing(guest), is_pink: true }
+    } else {
+      @guests[i] == guest
+    }
+  }
+
+  // A chat finishes you, and nothing else does.
+  claim every i in 0..@guests.size {
+    if old @status == :mingling { (@status == :cornered(i)) == (outcome == :chats(i)) }
+  }
+
+  // The door lets you out as soon as everyone is pink.
+  claim if old @status == :mingling {
+    (@status == :gone)
+      == (move == :step(:north)
+        and old @you == @room.doormat()
+        and every guest in @guests { guest.is_pink })
+  }
 
   if @status != :mingling { return false }
   match move {
@@ -118,6 +146,10 @@ fn is_between(middle: Square, from: Square, to: Square, direction: Direction) ->
 
 // The way that this guest would shuffle if they were fooled now, or none if they're wedged in.
 pub fn Party.shuffle(self, guest: Guest) -> Direction? {
+  claim result != guest.facing and result != guest.facing.opposite()
+  claim (result is none)
+    == every hand: Hand { not @is_vacant(guest.at.next(guest.facing.turned(hand))) }
+
   favored = guest.facing.turned(guest.favors)
   if @is_vacant(guest.at.next(favored)) { return favored }
   if @is_vacant(guest.at.next(favored.opposite())) { return favored.opposite() }
@@ -125,5 +157,17 @@ pub fn Party.shuffle(self, guest: Guest) -> Direction? {
 }
 
 pub fn Party.landing(self, guest: Guest) -> Square {
+  claim match @shuffle(guest) {
+    some(direction) => brief.distance(guest.at, direction, result) == 1
+    none => result == guest.at
+  }
+
   if @shuffle(guest) is some(direction) { guest.at.next(direction) } else { guest.at }
+}
+
+// Walking up to a guest never changes the way that they'll shuffle.
+pub proof fn shuffle_ignores_you(before: Party, after: Party, guest: Guest) {
+  require before.room == after.room and before.guests == after.guests
+
+  claim before.shuffle(guest) == after.shuffle(guest)
 }

@@ -42,6 +42,8 @@ pub fn Party.of(room: Room, you: Square, guests: List<Guest>) -> Party? {
 
 pub fn Party.is_all_pink(self) -> Bool { @guests.all(guest => guest.is_pink) }
 
+pub fn Party.witness_count(self) -> Int { @guests.count(guest => not guest.is_pink) }
+
 // Your own square counts as vacant. You're in front of anyone you fool, so never in their way.
 pub fn Party.is_vacant(self, square: Square) -> Bool {
   @room.is_floor(square) and not @guests.any(guest => guest.at == square)
@@ -88,6 +90,12 @@ pub fn Party.play(edit self, move: Move) -> Bool {
       true
     }
   }
+}
+
+pub fn Party.after(self, moves: [Move]) -> Party {
+  var party = copy self
+  for move in moves { _ = party.play(move) }
+  party
 }
 
 fn Party.step(edit self, direction: Direction) -> Bool {

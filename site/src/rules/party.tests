@@ -4,11 +4,7 @@ fn party(text: Str) -> Party { plan.parse(text) else panic("that isn't a floor p
 
 fn wave_east(text: Str) -> Reaction { party(text).reaction(party(text).you, :east) }
 
-fn played(text: Str, move: Move) -> Party {
-  var result = party(text)
-  _ = result.play(move)
-  result
-}
+fn played(text: Str, move: Move) -> Party { party(text).after([move]) }
 
 test "a guest who faces you is fooled by anyone behind them, however far off or hidden" {
   expect wave_east("you <^ ^>") == :fooled(0)

@@ -1,0 +1,21 @@
+// A room that's ready to play. The page only plays Puzzles, and each one carries its own solution.
+import ./party { Move, Party }
+import ./solver
+
+pub type Puzzle { pub readonly start: Party, pub readonly solution: List<Move> }
+  // The solution gets you out of the door, with one wave for each guest who isn't pink yet.
+  claim @start.status == :mingling and @start.after(@solution).status == :gone
+  claim wave_count(@solution) == @start.witness_count()
+
+// The solver isn't proved, so whatever it proposes is played through here.
+pub fn Puzzle.of(start: Party, solution: List<Move>) -> Puzzle? {
+  if start.status != :mingling or start.after(solution).status != :gone { return none }
+  if wave_count(solution) != start.witness_count() { return none }
+  Puzzle { start, solution }
+}
+
+pub fn Puzzle.solved(start: Party) -> Puzzle? {
+  Puzzle.of(start, try solver.prospects(start).way_out)
+}
+
+fn wave_count(moves: [Move]) -> Int { moves.count(move => move is :wave(_)) }

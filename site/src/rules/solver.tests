@@ -1,0 +1,32 @@
+import ./plan
+import ./puzzle { Puzzle }
+
+fn party(text: Str) -> Party { plan.parse(text) else panic("that isn't a floor plan") }
+
+test "the way out has the walk, the wave and the door" {
+  found = prospects(party("you . .\n. <v <^*\n. . ."))
+  expect found.way_out == some([:step(:south), :wave(:east), :step(:north), :step(:north)])
+  expect found.luck == 1.0
+}
+
+test "two guests who need each other can't both be fooled" {
+  expect prospects(party("you . . .\n. <v >^ .\n. . . .")) == Prospects {}
+}
+
+test "luck is the chance that a random order works" {
+  expect prospects(party("you . . .\n. <v . .\n. . . .\n. ^>* . .")).luck == 0.0
+  expect prospects(party("you . . .\n. <v ^> .\n. . . .\n. . ^>* .")).luck == 1.0
+  expect prospects(party("you . . . .\n. <v . <v ^>*\n. . . . .")).luck == 1.0
+  expect prospects(party("you . . . .\n. . . . .\n^>* . <v >v .\n. . . . .")).luck == 0.5
+}
+
+test "it's no way out if a guest ends up on the doormat" {
+  expect prospects(plan.parse("you . .\n. <^ <^*", door: 1) else panic("no plan")).way_out is none
+}
+
+test "a puzzle is refused if its solution stops short, or has a wave too many" {
+  start = party("you <v <^*\n. . .")
+  expect Puzzle.of(start, [:wave(:east), :step(:north)]) is not none
+  expect Puzzle.of(start, [:wave(:east)]) is none
+  expect Puzzle.of(start, [:wave(:east), :wave(:south), :step(:north)]) is none
+}

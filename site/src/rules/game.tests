@@ -1,0 +1,35 @@
+import ./plan
+
+fn game(text: Str) -> Game {
+  party = plan.parse(text) else panic("that isn't a floor plan")
+  Game(Puzzle.solved(party) else panic("that room has no way out"))
+}
+
+test "undo goes back through every position, and then stops" (walks: List<List<Move>>) {
+  var visit = game("you . . .\n. <v ^> .\n. . . .\n. . ^>* .")
+  var positions = List<Position>()
+  for moves in walks {
+    before = copy visit.now
+    has_changed = if moves.is_empty() { visit.restart() } else { visit.play(moves) }
+    expect has_changed == (visit.now != before)
+    if has_changed { positions.push(before) }
+  }
+
+  for position in reverse positions { expect visit.undo() and visit.now == position }
+
+  expect not visit.can_undo() and not visit.undo()
+}
+
+test "a bump takes no turn, and a wave at nobody takes one" {
+  var visit = game("you <v <^*\n. . .")
+  expect not visit.play([:step(:east)]) and not visit.can_undo()
+  expect visit.play([:wave(:south)]) and visit.now.turns == 1
+}
+
+test "fooling a pink guest counts as a repeat" {
+  var visit = game("you <v <^*")
+  _ = visit.play([:wave(:east)])
+  expect visit.now.repeats == 0
+  _ = visit.play([:wave(:east)])
+  expect visit.now.repeats == 1
+}

@@ -1,9 +1,6 @@
 import ./plan
 
-fn game(text: Str) -> Game {
-  party = plan.parse(text) else panic("that isn't a floor plan")
-  Game(Puzzle.solved(party) else panic("that room has no way out"))
-}
+fn game(text: Str) -> Game { Game(plan.puzzle(text)) }
 
 test "undo goes back through every position, and then stops" (walks: List<List<Move>>) {
   var visit = game("you . . .\n. <v ^> .\n. . . .\n. . ^>* .")

@@ -7,6 +7,7 @@
 //     <^*    the same guest, already pink
 import ./grid { Direction, Hand, Square }
 import ./party { Guest, Party }
+import ./puzzle { Puzzle }
 import ./room { Furniture, Piece, Room }
 
 pub fn parse(plan: Str, door: Int = 0) -> Party? {
@@ -44,4 +45,10 @@ table arrow(symbol: u8) -> Direction? {
   'v'  => :south
   '<'  => :west
   else => none
+}
+
+// This is for constants. The build works those out, so a room with no way out can't be built.
+pub fn puzzle(plan: Str, door: Int = 0) -> Puzzle {
+  party = parse(plan, door) else panic("this floor plan has a mistake in it")
+  Puzzle.solved(party) else panic("this room has no way out")
 }

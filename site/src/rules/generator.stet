@@ -1,0 +1,133 @@
+// Makes a room from a seed. It starts where the game ends, with everyone pink, and takes their
+// shuffles back one at a time. It drafts several rooms in that way, and keeps the hardest.
+import fnv
+import random
+import ./grid { Direction, Hand, Square }
+import ./party { Guest, Party }
+import ./plan
+import ./puzzle { Puzzle }
+import ./room { Furniture, Piece, Room }
+import ./solver
+import ./walk { Reach }
+
+pub table Crowd | label: Str | guests: Int | width: Int | height: Int | pieces: Int {
+  cosy          | "Cosy"     | 4           | 5          | 4           | 2
+  lively        | "Lively"   | 6           | 6          | 5           | 4
+  heaving       | "Heaving"  | 8           | 7          | 5           | 5
+}
+
+const max_drafts = 1000
+const rooms_to_compare = 8
+
+// This stands in if every draft fails. The build solves it, so it's always there.
+const spare_room: Puzzle = plan.puzzle(". . . .\n. <^ . .\n. v> >^ .\nyou . . .", door: 2)
+
+pub fn generate(seed: Str, crowd: Crowd) -> Puzzle {
+  var rng = random.new(fnv.hash_64(seed))
+  var hardest = copy spare_room, least_luck = 2.0, compared = 0
+  for _ in 0..max_drafts {
+    party = draft(edit rng, crowd) else continue
+    prospects = solver.prospects(party)
+    way_out = prospects.way_out else continue
+    if prospects.luck < least_luck and Puzzle.of(party, way_out) is some(puzzle) {
+      (hardest, least_luck) = (puzzle, prospects.luck)
+    }
+
+    compared += 1
+    if compared == rooms_to_compare { break }
+  }
+
+  hardest
+}
+
+fn draft(edit rng: random.Rng, crowd: Crowd) -> Party? {
+  room = furnish(edit rng, crowd)
+  var places = room.squares().filter(at => is_good_place(room, at))
+  var party = try invite(try Party.of(room, room.doormat(), []), try rng.choice(places))
+  for _ in 0..crowd.guests {
+    if take_back_a_wave(edit rng, party) is some(earlier) {
+      party = earlier
+    } else {
+      if party.guests.size == crowd.guests { return none }
+      rng.shuffle(edit places)
+      party = try take_back_with_newcomer(edit rng, party, places)
+    }
+  }
+
+  you = try rng.choice(Reach(party).squares().filter(at => places.has(at)))
+  Party.of(room, you, party.guests)
+}
+
+fn invite(party: Party, at: Square) -> Party? {
+  newcomer = Guest { at, facing: :south, favors: :left, is_pink: true }
+  Party.of(party.room, party.you, party.guests + [newcomer])
+}
+
+// Guests who are scattered at random seldom line up, so each is added only where they'll be of use.
+// A newcomer may be in the way of a wave that was taken back before, which the solver then finds.
+fn take_back_with_newcomer(edit rng: random.Rng, party: Party, places: [Square]) -> Party? {
+  for at in places {
+    larger = invite(party, at) else continue
+    if take_back_a_wave(edit rng, larger) is some(earlier) { return earlier }
+  }
+
+  none
+}
+
+// A party from which a walk and a wave could have led to this one.
+fn take_back_a_wave(edit rng: random.Rng, party: Party) -> Party? {
+  places = Reach(party).squares()
+  var options = shuffles_to_take_back(party)
+  rng.shuffle(edit options)
+  for (i, guest) in options {
+    var guests = copy party.guests
+    guests[i] = guest
+    for you in places.filter(at => guest.at.leads_to(at, guest.facing)) {
+      earlier = Party.of(party.room, you, guests) else continue
+      if earlier.reaction(you, guest.facing.opposite()) == :fooled(i) { return earlier }
+    }
+  }
+
+  none
+}
+
+fn furnish(edit rng: random.Rng, crowd: Crowd) -> Room {
+  var room = Room {
+    width: crowd.width,
+    height: crowd.height,
+    door: rng.below(crowd.width),
+    furniture: [],
+  }
+
+  places = rng.sample(room.squares().filter(at => at.x != room.door or at.y > 1), crowd.pieces)
+  for i, kind in rng.sample(Furniture.all, crowd.pieces) {
+    room.furniture.push(Piece { kind, at: places[i] })
+  }
+
+  room
+}
+
+// Nobody starts on the doormat, or half hidden behind something tall.
+fn is_good_place(room: Room, at: Square) -> Bool {
+  room.is_floor(at)
+    and at != room.doormat()
+    and not room.furniture.any(piece => piece.kind.is_tall and piece.at == at.next(:south))
+}
+
+// Each way that a pink guest could have been standing, just before they were fooled.
+fn shuffles_to_take_back(party: Party) -> List<(Int, Guest)> {
+  var found = List<(Int, Guest)>()
+  for i, guest in party.guests {
+    if not guest.is_pink { continue }
+    for facing in Direction.all {
+      for favors in Hand.all {
+        earlier = Guest { at: guest.at.next(facing.turned(favors).opposite()), facing, favors }
+        if party.is_vacant(earlier.at) and is_good_place(party.room, earlier.at) {
+          found.push((i, earlier))
+        }
+      }
+    }
+  }
+
+  found
+}

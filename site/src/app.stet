@@ -1,5 +1,9 @@
 import ./art/clay
 import ./art/furniture
+import ./art/figure
+import ./art/marks
+import ./story/cast
+import ./story/pose { Pose }
 import ./art/layout
 import ./art/scenery
 import ./rules/plan
@@ -24,6 +28,13 @@ view Page() {
       for i, piece in room.furniture key i {
         <g class="piece" transform={layout.stand_on(piece.at)}>
           <furniture.Model kind={piece.kind}/>
+        </g>
+      }
+      for i, guest in hall.start.guests key i {
+        <g transform={layout.stand_on(guest.at)}>
+          <marks.Gaze facing={guest.facing}/>
+          <figure.Figure person={cast.guest(room, i)} pose={Pose { facing: guest.facing }}/>
+          <marks.ShuffleMark party={hall.start} guest={guest}/>
         </g>
       }
     </svg>

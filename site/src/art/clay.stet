@@ -21,6 +21,10 @@ pub view Lighting() {
       <stop offset="0" stop-color="#fff" stop-opacity="0.3"/>
       <stop offset="1" stop-color="#2b1020" stop-opacity="0.16"/>
     </linearGradient>
+    <linearGradient id="gaze" x2="0" y2="1">
+      <stop offset="0" stop-color="#2f9fc4" stop-opacity="0"/>
+      <stop offset="1" stop-color="#2f9fc4" stop-opacity="0.55"/>
+    </linearGradient>
     <radialGradient id="glow">
       <stop offset="0" stop-color="#fff3b8" stop-opacity="0.75"/>
       <stop offset="1" stop-color="#fff3b8" stop-opacity="0"/>

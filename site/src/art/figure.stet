@@ -1,0 +1,106 @@
+// A whole person, who stands on (0, 0).
+import ../rules/grid { Direction }
+import ../story/cast { Extra, Person }
+import ../story/pose { Arm, Pose }
+import ./clay { Ball, Coil, Groove, Lump, Shadow }
+import ./head { Head }
+
+const skin: Literal = "var(--skin)"
+const top: Literal = "var(--top)"
+
+pub view Figure(person: Person, pose: Pose) {
+  <g
+    class="figure"
+    class.pink={pose.is_pink}
+    data-facing={pose.facing.name}
+    data-gaze={pose.gaze().name}
+    style.--skin={if pose.is_pink { "#ff9dc0" } else { person.skin }}
+    style.--top={if pose.is_pink { "#f0609b" } else { person.top }}
+    style.--hair={person.hair_color}
+  >
+    <Shadow rx={34}/>
+    <g transform={if pose.facing == :west { "scale(-1 1)" }}>
+      <Feet facing={pose.facing}/>
+      if pose.arm != :down { <RaisedArm arm={pose.arm}/> }
+      <Lump d="M-12-50q12-5 24 0q11 16 10 34q-1 13-22 13t-22-13q-1-18 10-34z" color={top}/>
+      <Groove d="M-18-13q18 9 36 0"/>
+      <HangingArms pose={pose}/>
+      if pose.facing != :north {
+        <g transform="translate({pose.facing.dx.abs() * 9} -38)">
+          <Neckwear extra={person.extra}/>
+        </g>
+      }
+    </g>
+    <g transform="translate({pose.gaze().dx * 3} -67)">
+      <g class="head" style.animation-delay="{Int(person) * -730}ms">
+        <Head person={person} gaze={pose.gaze()} mood={pose.mood}/>
+        if pose.mood == :frozen {
+          <g class="sweat"><Lump d="M-24-22q-9 13 0 14q9-1 0-14z" color="#d8f3ff"/></g>
+        }
+      </g>
+    </g>
+  </g>
+}
+
+view Feet(facing: Direction) {
+  if facing.dx == 0 {
+    for x in [-10, 10] {
+      <Ball x={x} y={facing.dy * 3 - 3} rx={9} ry={6} color="#4a3340"/>
+    }
+  } else {
+    for y in [-5, 0] {
+      <Ball x={8 - y} y={y} rx={15} ry={5} color="#4a3340"/>
+    }
+  }
+}
+
+view HangingArms(pose: Pose) {
+  if pose.facing.dx != 0 {
+    <Coil d="M-3-39q-7 14 1 24" width={9.0} color={top}/>
+    <Ball x={0} y={-12} rx={6} ry={6} color={skin}/>
+    return
+  }
+
+  for side in [-1, 1] if side == 1 or pose.arm == :down {
+    <Coil d="M{side * 14}-42q{side * 14} 10 {side * 12} 29" width={9.0} color={top}/>
+    <Ball x={side * 26} y={-10} rx={6} ry={6} color={skin}/>
+  }
+}
+
+view RaisedArm(arm: Arm) {
+  is_wilting = arm == :wilting
+
+  <g transform="translate(-13 -39)">
+    <g class="arm {arm.name}">
+      <Coil
+        d={
+          if is_wilting { "M0 0c-30-10-14-74-32-76q-14 0-16 16" } else { "M0 0c-42-18-8-52-22-84" }
+        }
+        width={9.0}
+        color={top}
+      />
+      <g
+        transform={
+          if is_wilting {
+            "translate(-48 -55) rotate(185)"
+          } else {
+            "translate(-24 -90) rotate(-12)"
+          }
+        }
+      >
+        <Coil d="M-4-2l-6-11M0-3v-14M4-2l6-11M5 3l9-3" width={5.5} color={skin}/>
+        <Ball x={0} y={0} rx={9} ry={8} color={skin}/>
+      </g>
+    </g>
+  </g>
+}
+
+view Neckwear(extra: Extra) {
+  match extra {
+    :pearls => for i in -2..=2 {
+      <Ball x={i * 5} y={3 - i * i} rx={3} ry={3} color="#fffaf0"/>
+    }
+    :bow_tie => <Lump d="M0 0l10-5q3 6 0 12l-10-4l-10 4q-3-6 0-12z" color="#2f4f96"/>
+    else => {}
+  }
+}

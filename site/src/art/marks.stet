@@ -1,0 +1,45 @@
+// The marks that show where a guest is looking, and which way they'll shuffle. Each is drawn around
+// a guest who stands on (0, 0).
+import ../rules/grid { Direction }
+import ../rules/party { Guest, Party }
+import ./clay { Ball, Coil, Lump }
+
+const arrow = "M-5 13q5 3 10 0v-11h7q2-1 0-4l-10-13q-2-2-4 0l-10 13q-2 3 0 4h7z"
+
+fn degrees(direction: Direction) -> Int { Int(direction) * 90 }
+
+pub view Gaze(facing: Direction) {
+  <g transform="translate(0 -22) rotate({degrees(facing)})">
+    <path d="M-10-8L-36-118H36L10-8z" fill="url(#gaze)"/>
+  </g>
+}
+
+pub view ShuffleMark(party: Party, guest: Guest) {
+  shuffle = party.shuffle(guest)
+
+  // A guest would rather go the dotted way, and will as soon as whoever is there has moved.
+  favored = guest.facing.turned(guest.favors)
+
+  if shuffle != favored and party.room.is_floor(guest.at.next(favored)) {
+    <path class="blocked" data-way={favored.name} d={arrow} transform={beside(guest, favored)}/>
+  }
+
+  if shuffle is some(way) {
+    <g class="shuffle" data-way={way.name} transform={beside(guest, way)}>
+      <path class="edge" d={arrow}/>
+      <Lump d={arrow} color="#ee3f86"/>
+    </g>
+  } else {
+    <g class="shuffle" data-way="nowhere" transform="translate(0 6)">
+      <circle class="edge" r="10"/>
+      <Ball x={0} y={0} rx={10} ry={10} color="#ee3f86"/>
+      <Coil d="M-4-4l8 8m0-8l-8 8" width={3.0} color="#fff"/>
+    </g>
+  }
+}
+
+// An arrow up or down goes at the guest's back, where it doesn't cover their face.
+fn beside(guest: Guest, way: Direction) -> Text {
+  (x, y) = if way.dx != 0 { (way.dx * 33, 6) } else { (guest.facing.dx * -35, way.dy * 16 - 16) }
+  "translate({x} {y}) rotate({degrees(way)})"
+}

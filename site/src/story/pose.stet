@@ -1,0 +1,17 @@
+// How a figure holds itself.
+import ../rules/grid { Direction }
+
+pub type Mood = calm | shifty | delighted | frozen | puzzled | mortified | talking
+pub type Arm = down | waving | stuck | wilting
+
+pub data Pose {
+  facing: Direction,
+  mood: Mood = :calm,
+  arm: Arm = :down,
+  looks_behind: Bool = false,
+  is_pink: Bool = false,
+}
+
+pub fn Pose.gaze(self) -> Direction {
+  if @looks_behind { @facing.opposite() } else { @facing }
+}

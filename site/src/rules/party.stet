@@ -140,7 +140,12 @@ pub fn Party.reaction(self, from: Square, direction: Direction) -> Reaction {
   if @guests.any(other => seen.at.leads_to(other.at, direction)) { :fooled(i) } else { :chats(i) }
 }
 
-pub fn Party.can_see(self, from: Square, direction: Direction, square: Square) -> Bool {
+// The guest in this direction, if any, who would see you wave.
+pub fn Party.watcher(self, direction: Direction) -> Int? {
+  if @reaction(@you, direction) is :fooled(i) | :chats(i) { i } else { none }
+}
+
+fn Party.can_see(self, from: Square, direction: Direction, square: Square) -> Bool {
   from.leads_to(square, direction)
     and not @guests.any(guest => is_between(guest.at, from, square, direction))
     and not @room.furniture.any(

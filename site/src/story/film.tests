@@ -1,0 +1,36 @@
+import ../rules/plan
+import ./narrator
+
+fn script(text: Str, moves: [Move]) -> List<Text> {
+  shoot(plan.parse(text) else panic("that isn't a floor plan"), moves).map(narrator.comment)
+}
+
+test "a fooled guest waves, waits, looks round, blushes and shuffles" {
+  expect script("you <v <v\n. . .", [:wave(:east)]) == [
+    "You wave.",
+    "Up goes Maureen's arm.",
+    "…",
+    "Maureen looks round.",
+    "Oh.",
+    "Maureen was only checking her bun.",
+  ]
+}
+
+test "a wave that fails is explained" {
+  expect script("you <v", [:wave(:east)]).last()
+    == "Maureen had nobody behind them, so you must have meant it."
+  expect script("you >v", [:wave(:east)]) == ["Maureen isn't facing you, and misses it."]
+  expect script("you >v", [:wave(:west)])
+    == ["There's nobody in sight that way. You turn it into a stretch."]
+}
+
+test "a step says who can see you, or why you can't leave" {
+  expect script(">v . <v\n. you .", [:step(:north)])
+    == ["Clive and Maureen are looking right at you."]
+  expect script("you >v >v*", [:step(:north)]) == ["You can't leave yet. Not with 1 witness."]
+}
+
+test "a film ends where the rules do" (moves: List<Move>) {
+  start = plan.puzzle("you <v <^*\n. . .").start
+  expect (shoot(start, moves).last()?.party else start) == start.after(moves)
+}

@@ -1,0 +1,89 @@
+// A line of commentary for each frame.
+import ../rules/grid { Direction }
+import ../rules/party { Party }
+import ./cast { Person }
+import ./film { Act, Frame }
+
+pub fn comment(frame: Frame) -> Text {
+  party = frame.party
+  if party.status is :cornered(i) {
+    return "{name(party, i)} had nobody behind them, so you must have meant it."
+  }
+
+  match frame.beat {
+    :bump => if party.you == party.room.doormat() and frame.heading == :north {
+      "You can't leave yet. Not with {party.witness_count().with_noun("witness", "witnesses")}."
+    } else {
+      "“Sorry. Sorry.” There's no way through."
+    }
+    :squash => "Squish. That never happened."
+    :wave => on_wave(party, frame.heading)
+    :reply(i, act) => on_reply(frame, i, act)
+    :rest | :step | :approach => on_arrival(party)
+  }
+}
+
+pub fn name(party: Party, guest: Int) -> Text { cast.guest(party.room, guest).called }
+
+fn on_arrival(party: Party) -> Text {
+  if party.status == :gone { return "You slip out into the night." }
+  if party.is_all_pink() { return "Everyone is pink. Head for the door." }
+  watchers =
+    Direction.all.filter_map(direction => party.watcher(direction)).map(i => name(party, i))
+  match watchers {
+    [] => "You edge along, looking at nothing."
+    [one] => "{one} is looking right at you."
+    else => "{watchers.join(" and ")} are looking right at you."
+  }
+}
+
+fn on_wave(party: Party, direction: Direction) -> Text {
+  match party.reaction(party.you, direction) {
+    :fooled(_) | :chats(_) => "You wave."
+    :looks_elsewhere(i) => "{name(party, i)} isn't facing you, and misses it."
+    :nobody_there => "There's nobody in sight that way. You turn it into a stretch."
+  }
+}
+
+fn on_reply(frame: Frame, guest: Int, act: Act) -> Text {
+  person = cast.guest(frame.party.room, guest)
+  match act {
+    :greeting => "Up goes {person.called}'s arm."
+    :pause => "…"
+    :glance => "{person.called} looks round."
+    :blush => if frame.earlier.guests[guest].is_pink { "Oh no. Not again." } else { "Oh." }
+    :shuffle if frame.party.is_all_pink() =>
+      "{person.called} {excuse(person)}. That's everyone. Head for the door."
+    :shuffle => "{person.called} {excuse(person)}."
+  }
+}
+
+table excuse(person: Person) -> Str {
+  :maureen     => "was only checking her bun"
+  :clive       => "blames an old cricket injury"
+  :priya       => "asks if anyone else saw that moth"
+  :desmond     => "tries to hail a taxi, indoors"
+  :bernie      => "turns it into a sort of dance"
+  :keith       => "has a feel of the ceiling"
+  :oona        => "says that she's drying her nails"
+  :femi        => "decides to move abroad"
+  :gwen        => "reaches for a shelf that isn't there"
+  :vicar       => "passes it off as a blessing"
+  :tariq       => "is just looking for a signal"
+  :dot or :you => "will be thinking about this at 3 a.m. for years"
+}
+
+pub table small_talk(person: Person) -> Str {
+  :maureen     => "Now, have I told you about my other hip?"
+  :clive       => "Which way did you come? Oh, you never want to go that way."
+  :priya       => "I had the strangest dream. It's in four parts."
+  :desmond     => "It's less of a podcast, and more of a journey."
+  :bernie      => "You don't remember me, do you? Go on. Guess."
+  :keith       => "People think that all grout is the same."
+  :oona        => "There are only nine hundred photos. This is the airport."
+  :femi        => "The rules are simple, once you've learned the trading phase."
+  :gwen        => "My sourdough starter is called Alan."
+  :vicar       => "Just the person! It's about the roof."
+  :tariq       => "I don't like to bring up the marathon, but."
+  :dot or :you => "I won't keep you. It all began in 1974."
+}

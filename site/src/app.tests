@@ -1,10 +1,69 @@
-import test_tabs { css, open_tab }
+// Most of these are played in the first room, where the door is above the third column.
+//
+//     plant .       .  .      lamp
+//     .     Maureen .  .      .       Maureen faces left,
+//     .     Clive   .  Priya  .       Clive faces down, and Priya faces right.
+//     you   .       .  .      .
+import test_tabs { css, open_tab, wait }
+import ./helpers { arrows, is_pink, press_each, remark, square_of }
 
-test "the room is drawn with its furniture" with test_tabs {
-  expect open_tab("/").count(css(".piece")) == 7
+with test_tabs
+
+test "the first room is drawn as it's planned" {
+  tab = open_tab("/")
+  expect ["you", "maureen", "clive", "priya"].map(who => square_of(tab, who))
+    == [(0, 3), (1, 1), (1, 2), (3, 2)]
+  expect tab.attribute(css("[data-person=maureen] .figure"), "data-facing") == "west"
+  expect arrows(tab) == ["north", "east", "north"]
+  expect tab.count(css(".piece")) == 2
 }
 
-test "each guest has an arrow" with test_tabs {
+test "a fooled guest waves, pauses, looks behind, flushes and then shuffles" {
   tab = open_tab("/")
-  expect tab.count(css(".figure")) == 3 and tab.count(css(".shuffle")) == 3
+  press_each(tab, "right")
+  expect remark(tab) == "Clive is looking right at you." and tab.count(css(".eye-contact")) == 1
+  tab.press("w")
+  wait(500ms)
+  expect tab.count(css("[data-person=clive] .arm.waving")) == 1
+  wait(2s)
+  expect remark(tab) == "…" and tab.count(css("[data-person=clive] .arm.stuck")) == 1
+  wait(400ms)
+  expect tab.attribute(css("[data-person=clive] .figure"), "data-gaze") == "north"
+  expect not is_pink(tab, "clive")
+  wait(650ms)
+  expect is_pink(tab, "clive") and square_of(tab, "clive") == (1, 2)
+  wait(650ms)
+  expect is_pink(tab, "clive") and square_of(tab, "clive") == (2, 2)
+}
+
+test "undo in the middle of the pause calls the whole thing off" {
+  tab = open_tab("/")
+  tab.press("right")
+  tab.press("shift+up")
+  wait(1500ms)
+  press_each(tab, "z")
+  expect not is_pink(tab, "clive") and square_of(tab, "clive") == (1, 2)
+  expect square_of(tab, "you") == (1, 3) and tab.count(css(".actor .arm")) == 0
+}
+
+test "a step cuts the pause short, and the wave still counts" {
+  tab = open_tab("/")
+  for key in ["right", "w", "up"] { tab.press(key) }
+  expect is_pink(tab, "clive") and square_of(tab, "clive") == (2, 2)
+  expect square_of(tab, "you") == (1, 2)
+}
+
+test "a wave that's pressed twice is one wave" {
+  tab = open_tab("/")
+  for key in ["right", "w", "w"] { tab.press(key) }
+  wait(10s)
+  expect remark(tab) == "Clive blames an old cricket injury."
+}
+
+test "starting over can be undone" {
+  tab = open_tab("/")
+  press_each(tab, "right w r")
+  expect square_of(tab, "you") == (0, 3) and not is_pink(tab, "clive")
+  press_each(tab, "z")
+  expect square_of(tab, "you") == (1, 3) and is_pink(tab, "clive")
 }

@@ -1,16 +1,22 @@
 // One visit to a room, with its score and its undo history.
 import extra/undo
+import ./grid { Direction }
 import ./party { Move, Party }
 import ./puzzle { Puzzle }
 
-// All that undo puts back. `repeats` counts the times that a pink guest was fooled again.
-pub data Position { party: Party, turns: Int = 0, repeats: Int = 0 }
+// All that undo puts back. `heading` is the way that you last stepped or waved, and `repeats`
+// counts the times that a pink guest was fooled again.
+pub data Position { party: Party, heading: Direction = :south, turns: Int = 0, repeats: Int = 0 }
 
 fn Position.play(edit self, move: Move) {
   is_repeat = move is :wave(direction)
     and @party.reaction(@party.you, direction) is :fooled(i)
     and @party.guests[i].is_pink
   if not @party.play(move) { return }
+  @heading = match move {
+    :step(way) | :wave(way) => way
+  }
+
   @turns += 1
   if is_repeat { @repeats += 1 }
 }

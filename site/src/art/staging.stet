@@ -1,0 +1,102 @@
+// Works out where everyone stands in a frame, and how.
+import ../rules/party { Party }
+import ../story/cast { Person }
+import ../story/film { Act, Frame }
+import ../story/pose { Arm, Mood, Pose }
+import ./layout
+
+pub type Motion = standing | hopping | sidling | bumping | squashing | advancing | leaving
+
+// The motion is between `at` and `other_end`, which is measured from it.
+pub data Actor { person: Person, pose: Pose, at: (Int, Int), other_end: (Int, Int), motion: Motion }
+
+pub fn you(frame: Frame) -> Actor {
+  party = frame.party
+  at = layout.ground(party.you)
+  motion: Motion = match frame.beat {
+    _ if party.status == :gone => :leaving
+    :step => :hopping
+    :bump => :bumping
+    :squash => :squashing
+    else => :standing
+  }
+
+  other_square = if motion is :bumping | :leaving {
+    party.you.next(frame.heading)
+  } else {
+    frame.earlier.you
+  }
+
+  (mood, arm) = your_manner(frame)
+  Actor {
+    person: :you,
+    pose: Pose { facing: frame.heading, mood, arm },
+    at,
+    other_end: offset(at, layout.ground(other_square)),
+    motion,
+  }
+}
+
+fn your_manner(frame: Frame) -> (Mood, Arm) {
+  match frame.beat {
+    _ if frame.party.status is :cornered(_) => (:frozen, :wilting)
+    :wave | :reply(_, :greeting | :pause) => (:delighted, :waving)
+    _ if frame.party.is_all_pink() => (:delighted, :down)
+    :reply(_, _) => (:calm, :down)
+    else => (:shifty, :down)
+  }
+}
+
+pub fn guest(frame: Frame, index: Int) -> Actor {
+  at = place(frame.party, index)
+  motion: Motion = match frame.beat {
+    :squash => :squashing
+    :reply(i, :shuffle) if i == index => :sidling
+    :approach if frame.party.status == :cornered(index) => :advancing
+    else => :standing
+  }
+
+  Actor {
+    person: cast.guest(frame.party.room, index),
+    pose: guest_pose(frame, index),
+    at,
+    other_end: offset(at, place(frame.earlier, index)),
+    motion,
+  }
+}
+
+fn guest_pose(frame: Frame, index: Int) -> Pose {
+  facing = frame.party.guests[index].facing
+  is_pink = frame.party.guests[index].is_pink
+  if frame.party.status == :cornered(index) { return Pose { facing, mood: :talking, is_pink } }
+  if frame.beat is :reply(i, act) and i == index {
+    (mood, arm) = manner(act)
+    return Pose {
+      facing,
+      mood,
+      arm,
+      looks_behind: act == :glance,
+      is_pink: is_pink or act == :blush,
+    }
+  }
+
+  Pose { facing, mood: if is_pink { :mortified } else { :calm }, is_pink }
+}
+
+table manner(act: Act) -> (Mood, Arm) {
+  :greeting => (:delighted, :waving)
+  :pause    => (:frozen, :stuck)
+  :glance   => (:puzzled, :stuck)
+  :blush    => (:mortified, :wilting)
+  :shuffle  => (:mortified, :down)
+}
+
+// A guest who has come over to chat stands much too close, and a little to one side.
+fn place(party: Party, index: Int) -> (Int, Int) {
+  if party.status != :cornered(index) { return layout.ground(party.guests[index].at) }
+  (x, y) = layout.ground(party.you)
+  facing = party.guests[index].facing
+  (x - facing.dx * 72 + facing.dy.abs() * 34, y - facing.dy * 46)
+}
+
+fn offset(from: (Int, Int), to: (Int, Int)) -> (Int, Int) { (to.0 - from.0, to.1 - from.1) }

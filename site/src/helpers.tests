@@ -1,0 +1,29 @@
+// Reads the picture back, for the page tests.
+import test_tabs { BrowserTab, css, wait }
+
+pub fn press_each(tab: BrowserTab, keys: Str) {
+  for key in keys.words() {
+    tab.press(key)
+    wait(10s)
+  }
+}
+
+// The column and row that someone is drawn on, counting from 0.
+pub fn square_of(tab: BrowserTab, person: Str) -> (Int, Int)? {
+  transform = try tab.attribute(css("[data-person={person}]"), "transform")
+  (x, y) = (try (try transform.strip_prefix("translate(")).strip_suffix(")")).cut(' ')
+  ((try x.to_int()) / 100, (try (try y).to_int()) / 94)
+}
+
+pub fn is_pink(tab: BrowserTab, person: Str) -> Bool {
+  tab.count(css("[data-person={person}] .pink")) == 1
+}
+
+pub fn arrows(tab: BrowserTab) -> List<Text> {
+  List.filled_by(
+    tab.count(css(".marks")),
+    i => tab.attribute(css("[data-guest='{i}'] .shuffle"), "data-way") else "missing",
+  )
+}
+
+pub fn remark(tab: BrowserTab) -> Text { tab.texts(css(".remark")).join("") }

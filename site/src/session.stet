@@ -1,0 +1,58 @@
+// The game that's being played, and the frame of it that's showing.
+import ./rules/game { Game }
+import ./rules/grid { Direction }
+import ./rules/party { Move, Party }
+import ./story/evening { Chapter }
+import ./story/film { Frame }
+import ./story/narrator
+
+pub var chapter: Chapter = evening.chapters[0]
+pub var game = Game(@chapter.puzzle)
+
+// The game is always up to date. While a move is being shown, the picture lags behind it.
+var moving_frame: Frame? = none
+live resting_frame = Frame.still(@game.now.party, @game.now.heading, :rest)
+pub live frame = @moving_frame else @resting_frame
+pub live is_settled = @moving_frame is none
+
+pub var remark = "Everybody saw."
+
+pub fn step(direction: Direction) { play([:step(direction)]) }
+
+pub fn wave(direction: Direction) {
+  // A double click would otherwise wave at the person behind, and that's usually the end of you.
+  is_still_waving = @frame.beat is :wave | :reply(_, _) and @frame.heading == direction
+  if not is_still_waving { play([:wave(direction)]) }
+}
+
+fn play(moves: [Move]) {
+  before = copy @game.now.party
+  if before.status != :mingling { return }
+  _ = @game.play(moves)
+  show(film.shoot(before, moves))
+}
+
+pub fn undo() {
+  shown = copy @frame.party
+  if @game.undo() { squash_from(shown) }
+}
+
+pub fn restart() {
+  shown = copy @frame.party
+  if @game.restart() { squash_from(shown) }
+}
+
+fn squash_from(earlier: Party) { show([Frame { ..@resting_frame, earlier, beat: :squash }]) }
+
+// A new move cuts short the showing of the last one, so nobody has to sit through a pause.
+action show(frames: List<Frame>) {
+  restart if running
+
+  for next in frames {
+    @moving_frame = next
+    @remark = narrator.comment(next)
+    await sleep(next.beat.length(:awful))
+  }
+
+  @moving_frame = none
+}

@@ -8,6 +8,14 @@ pub fn press_each(tab: BrowserTab, keys: Str) {
   }
 }
 
+// Takes squares such as "B4 B3".
+pub fn click_each(tab: BrowserTab, squares: Str) {
+  for square in squares.words() {
+    tab.click(css("[data-square={square}]"))
+    wait(10s)
+  }
+}
+
 // The column and row that someone is drawn on, counting from 0.
 pub fn square_of(tab: BrowserTab, person: Str) -> (Int, Int)? {
   transform = try tab.attribute(css("[data-person={person}]"), "transform")

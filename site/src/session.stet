@@ -1,6 +1,7 @@
 // The game that's being played, and the frame of it that's showing.
 import ./rules/game { Game }
-import ./rules/grid { Direction }
+import ./rules/grid { Direction, Square }
+import ./rules/walk { Reach }
 import ./rules/party { Move, Party }
 import ./story/evening { Chapter }
 import ./story/film { Frame }
@@ -25,9 +26,32 @@ pub fn wave(direction: Direction) {
   if not is_still_waving { play([:wave(direction)]) }
 }
 
+// A click on a guest waves at them, and a click on the floor walks there. It goes by the picture,
+// since that's what the person was aiming at.
+pub fn choose(square: Square) {
+  guest = @frame.party.guest_at(square) else return walk(square)
+  if @game.now.party.you.direction_to(square) is some(direction) {
+    wave(direction)
+  } else {
+    @remark = "{narrator.name(@frame.party, guest)} isn't in your row or column."
+  }
+}
+
+pub fn leave() {
+  walk(@game.now.party.room.doormat(), and_then: [:step(:north)])
+}
+
+fn walk(goal: Square, and_then: List<Move> = []) {
+  if Reach(@game.now.party).steps_to(goal) is some(steps) {
+    play(steps + and_then)
+  } else {
+    @remark = "You can't get there from here."
+  }
+}
+
 fn play(moves: [Move]) {
   before = copy @game.now.party
-  if before.status != :mingling { return }
+  if moves.is_empty() or before.status != :mingling { return }
   _ = @game.play(moves)
   show(film.shoot(before, moves))
 }

@@ -34,6 +34,9 @@ pub data Square { x: Int, y: Int }
 
 pub fn Square.new(x: Int, y: Int) -> Square { Square { x, y } }
 
+// Such as "B3", for the second column and the third row.
+pub fn Square.label(self) -> Text { "{Char(u8(65 + @x))}{@y + 1}" }
+
 pub fn Square.next(self, direction: Direction) -> Square {
   Square(@x + direction.dx, @y + direction.dy)
 }

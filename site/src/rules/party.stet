@@ -44,6 +44,10 @@ pub fn Party.is_all_pink(self) -> Bool { @guests.all(guest => guest.is_pink) }
 
 pub fn Party.witness_count(self) -> Int { @guests.count(guest => not guest.is_pink) }
 
+pub fn Party.guest_at(self, square: Square) -> Int? {
+  @guests.find_where(guest => guest.at == square)
+}
+
 // Your own square counts as vacant. You're in front of anyone you fool, so never in their way.
 pub fn Party.is_vacant(self, square: Square) -> Bool {
   @room.is_floor(square) and not @guests.any(guest => guest.at == square)

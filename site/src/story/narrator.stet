@@ -1,5 +1,5 @@
 // A line of commentary for each frame.
-import ../rules/grid { Direction }
+import ../rules/grid { Direction, Square }
 import ../rules/party { Party }
 import ./cast { Person }
 import ./film { Act, Frame }
@@ -24,6 +24,30 @@ pub fn comment(frame: Frame) -> Text {
 }
 
 pub fn name(party: Party, guest: Int) -> Text { cast.guest(party.room, guest).called }
+
+// What a screen reader says of a square.
+pub fn describe(party: Party, square: Square) -> Text {
+  contents: Text = if party.guest_at(square) is some(i) {
+    describe_guest(party, i)
+  } else if party.room.furniture.first_where(piece => piece.at == square) is some(piece) {
+    "{if piece.kind.is_tall { "tall" } else { "low" }} {piece.kind.noun}"
+  } else if square == party.you {
+    "you"
+  } else if square == party.room.doormat() {
+    "doormat"
+  } else {
+    "floor"
+  }
+
+  "{square.label()}: {contents}"
+}
+
+fn describe_guest(party: Party, index: Int) -> Text {
+  guest = party.guests[index]
+  color = if guest.is_pink { ", pink" } else { "" }
+  shuffle = party.shuffle(guest)?.word else "nowhere"
+  "{name(party, index)}{color}, faces {guest.facing.word}, shuffles {shuffle}"
+}
 
 fn on_arrival(party: Party) -> Text {
   if party.status == :gone { return "You slip out into the night." }

@@ -1,0 +1,16 @@
+.board {
+  display: block;
+  width: 100%;
+  height: 100%;
+  user-select: none;
+  touch-action: manipulation;
+  -webkit-tap-highlight-color: transparent;
+}
+
+.target { fill: transparent; cursor: pointer }
+.landing { stroke-width: 3; stroke-dasharray: 7 6; stroke-linecap: round; pointer-events: none }
+
+@media (hover: hover) {
+  .target:hover rect { fill: #ffffff30 }
+  .target:hover .landing { fill: #ee3f8630; stroke: #ee3f86 }
+}

@@ -1,0 +1,51 @@
+// The picture of the room, with something to click on over each square.
+import ../art/layout
+import ../art/scene { Scene }
+import ../rules/grid { Square }
+import ../rules/party { Party }
+import ../session
+import ../story/narrator
+
+pub view Board() {
+  party = session.frame.party
+
+  <svg class="board" viewBox={layout.view_box(party.room)} role="group" aria-label="The room">
+    <g aria-hidden="true"><Scene frame={session.frame} paint={session.chapter.paint}/></g>
+    if party.status == :mingling {
+      <g class="target" role="button" aria-label="The door" on.click={session.leave()}>
+        <rect x={layout.left(party.room.doormat()) + 4} y="-130" width="92" height="130" rx="10"/>
+      </g>
+      for square in party.room.squares() key (square.x, square.y) {
+        <Target party={party} square={square}/>
+      }
+    }
+  </svg>
+}
+
+view Target(party: Party, square: Square) {
+  <g
+    class="target"
+    data-square={square.label()}
+    role="button"
+    aria-label={narrator.describe(party, square)}
+    on.click={session.choose(square)}
+  >
+    <rect
+      x={layout.left(square)}
+      y={layout.top(square)}
+      width={layout.square_width}
+      height={layout.square_depth}
+      rx="10"
+    />
+    if party.guest_at(square) is some(i) {
+      // A head overlaps the square behind, and a click there is meant for its owner.
+      <circle cy="-68" r="28" transform={layout.stand_on(square)}/>
+      <ellipse
+        class="landing"
+        rx="28"
+        ry="12"
+        transform={layout.stand_on(party.landing(party.guests[i]))}
+      />
+    }
+  </g>
+}

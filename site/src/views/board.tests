@@ -1,0 +1,45 @@
+// app.tests has a plan of the room.
+import test_tabs { css, open_tab, wait }
+import ../helpers { click_each, is_pink, press_each, remark, square_of }
+
+with test_tabs
+
+test "a click on the floor walks there, and one undo takes back the whole walk" {
+  tab = open_tab("/")
+  click_each(tab, "E3")
+  expect square_of(tab, "you") == (4, 2)
+  press_each(tab, "z")
+  expect square_of(tab, "you") == (0, 3)
+}
+
+test "a click that can't be obeyed says why" {
+  tab = open_tab("/")
+  click_each(tab, "B2")
+  expect remark(tab) == "Maureen isn't in your row or column."
+  click_each(tab, "A1")
+  expect remark(tab) == "You can't get there from here." and square_of(tab, "you") == (0, 3)
+  tab.click("The door")
+  wait(10s)
+  expect remark(tab) == "You can't leave yet. Not with 3 witnesses."
+}
+
+test "a double click on a guest is one wave" {
+  tab = open_tab("/")
+  click_each(tab, "B4")
+  tab.double_click("B3: Clive, faces down, shuffles right")
+  wait(10s)
+  expect tab.is_visible("C3: Clive, pink, faces down, shuffles left")
+  press_each(tab, "z")
+  expect not is_pink(tab, "clive")
+}
+
+test "the door opens once everyone is pink" {
+  tab = open_tab("/")
+  click_each(tab, "B4 B3 E3 D3 A2")
+  expect tab.count(css(".leaf.open")) == 0
+  click_each(tab, "B2")
+  expect tab.count(css(".leaf.open")) == 1
+  tab.click("The door")
+  wait(10s)
+  expect remark(tab) == "You slip out into the night."
+}

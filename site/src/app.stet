@@ -1,12 +1,31 @@
 import ./art/clay
-import ./views/board { Board }
+import ./art/lettering
 import ./keys
 import ./session
+import ./views/roster { Roster }
+import ./views/stage { Stage }
 
 view Page() {
-  <main on.keydown={keys.press(event)}>
+  <main class="light" on.keydown={keys.press(event)}>
     <clay.Lighting/>
-    <Board/>
-    <p class="remark" role="status">{session.remark}</p>
+    <header class="masthead">
+      <h1><lettering.Title/></h1>
+      <p class="premise">
+        "You waved back at someone who meant the person behind you. "
+        "The only way to live it down is to trick every witness into doing the same."
+      </p>
+    </header>
+    <div class="briefing">
+      <hgroup class="slab">
+        <h2>{session.chapter.title}</h2>
+        <p>{session.chapter.advice}</p>
+      </hgroup>
+      <Roster party={session.frame.party}/>
+      <p class="legend">
+        "Click the floor to walk, and a guest to wave."
+        <span class="keys">" Or step with the arrow keys, and wave with W A S D."</span>
+      </p>
+    </div>
+    <Stage/>
   </main>
 }

@@ -14,7 +14,7 @@ pub view Figure(person: Person, pose: Pose) {
     class.pink={pose.is_pink}
     data-facing={pose.facing.name}
     data-gaze={pose.gaze().name}
-    style.--skin={if pose.is_pink { "#ff9dc0" } else { person.skin }}
+    style.--skin={skin_color(person, pose)}
     style.--top={if pose.is_pink { "#f0609b" } else { person.top }}
     style.--hair={person.hair_color}
   >
@@ -103,4 +103,20 @@ view Neckwear(extra: Extra) {
     :bow_tie => <Lump d="M0 0l10-5q3 6 0 12l-10-4l-10 4q-3-6 0-12z" color="#2f4f96"/>
     else => {}
   }
+}
+
+// Just a head, as a picture by itself.
+pub view Portrait(person: Person, pose: Pose) {
+  <svg
+    viewBox="-38 -44 76 76"
+    aria-hidden="true"
+    style.--skin={skin_color(person, pose)}
+    style.--hair={person.hair_color}
+  >
+    <Head person={person} gaze={pose.gaze()} mood={pose.mood}/>
+  </svg>
+}
+
+fn skin_color(person: Person, pose: Pose) -> Literal {
+  if pose.is_pink { "#ff9dc0" } else { person.skin }
 }

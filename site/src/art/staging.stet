@@ -80,7 +80,7 @@ fn guest_pose(frame: Frame, index: Int) -> Pose {
     }
   }
 
-  Pose { facing, mood: if is_pink { :mortified } else { :calm }, is_pink }
+  Pose.at_ease(facing, is_pink)
 }
 
 table manner(act: Act) -> (Mood, Arm) {

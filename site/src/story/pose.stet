@@ -12,6 +12,10 @@ pub data Pose {
   is_pink: Bool = false,
 }
 
+pub fn Pose.at_ease(facing: Direction, is_pink: Bool) -> Pose {
+  Pose { facing, mood: if is_pink { :mortified } else { :calm }, is_pink }
+}
+
 pub fn Pose.gaze(self) -> Direction {
   if @looks_behind { @facing.opposite() } else { @facing }
 }

@@ -1,0 +1,32 @@
+.ending { position: absolute; inset-inline: 0; margin-inline: auto; animation: plop 0.3s steps(4) backwards }
+h2, p { margin: 0 }
+footer { display: flex; flex-wrap: wrap; gap: 0.6rem; justify-content: center }
+
+/* This one covers only the wall, so that you can watch the chat. */
+.cornered {
+  top: 0;
+  width: min(30rem, 100%);
+  display: flex;
+  gap: 1rem;
+  align-items: center;
+  justify-content: space-between;
+  padding: 0.6rem 1.1rem;
+}
+
+.cornered button { flex: none }
+
+.escaped {
+  top: 50%;
+  translate: 0 -50%;
+  width: min(23rem, 92%);
+  display: grid;
+  gap: 0.8rem;
+  justify-items: center;
+  padding: 1.5rem;
+  text-align: center;
+  animation-delay: 0.6s;
+}
+
+.escaped h2 { font-size: 1.5rem }
+
+@keyframes plop { from { opacity: 0; scale: 1.2 0.3 } 70% { opacity: 1; scale: 0.96 1.06 } }

@@ -1,0 +1,29 @@
+// app.tests has a plan of the room.
+import test_tabs { css, open_tab }
+import ../helpers { click_each, press_each, square_of }
+
+with test_tabs
+
+test "a guest with nobody behind them comes to chat, and only undo gets you away" {
+  tab = open_tab("/")
+  press_each(tab, "up up d down")
+  expect tab.texts(css(".ending p")) == ["Maureen: “Now, have I told you about my other hip?”"]
+  expect square_of(tab, "you") == (0, 1) and tab.is_visible("3 turns")
+  tab.click("Take it back")
+  press_each(tab, "down")
+  expect tab.count(css(".ending")) == 0
+  expect square_of(tab, "you") == (0, 2) and square_of(tab, "maureen") == (1, 1)
+}
+
+test "the witnesses are counted down, and the turns are counted up" {
+  tab = open_tab("/")
+  expect tab.is_visible("3 witnesses to go") and tab.is_disabled("Undo")
+  click_each(tab, "B4 B3 E3 D3")
+  expect tab.is_visible("1 witness to go") and tab.is_visible("7 turns")
+  expect tab.texts(css(".roster .pink")) == ["Clive", "Priya"]
+
+  // It's seven steps round to Maureen, a wave, three steps to the mat, and one out of the door.
+  click_each(tab, "A2 B2 C1")
+  press_each(tab, "up")
+  expect tab.texts(css(".ending p")) == ["Out in 19 turns. Everybody waved exactly once."]
+}

@@ -1,0 +1,28 @@
+// Who has waved, and who is still a witness.
+import ../art/figure { Portrait }
+import ../rules/party { Party }
+import ../story/cast
+import ../story/pose { Pose }
+
+pub view Roster(party: Party) {
+  witnesses = party.witness_count()
+
+  <section class="roster">
+    <h3>
+      if witnesses == 0 {
+        "No witnesses"
+      } else {
+        "{witnesses.with_noun("witness", "witnesses")} to go"
+      }
+    </h3>
+    <ul>
+      for i, guest in party.guests key i {
+        person = cast.guest(party.room, i)
+        <li class.pink={guest.is_pink}>
+          <Portrait person={person} pose={Pose.at_ease(:south, guest.is_pink)}/>
+          {person.called}
+        </li>
+      }
+    </ul>
+  </section>
+}

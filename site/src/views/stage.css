@@ -1,0 +1,19 @@
+.stage { grid-area: stage; display: grid; grid-template: minmax(0, 1fr) auto auto / minmax(0, 1fr); gap: 0.4rem }
+.set { position: relative }
+.controls { display: flex; flex-wrap: wrap; gap: 0.6rem; align-items: center; justify-content: center }
+.turns { min-width: 4.2rem; color: var(--faded); text-align: center }
+
+.remark {
+  display: grid;
+  place-items: center;
+  min-height: 2lh;
+  margin: 0;
+  font: italic 1.25rem / 1.2 var(--font-story);
+  text-align: center;
+}
+
+@media (width < 52rem) {
+  .remark { font-size: 1.05rem }
+  .controls { gap: 0.4rem }
+  .turns { min-width: 0; font-size: 0.8rem }
+}

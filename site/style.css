@@ -58,7 +58,9 @@ main {
   color: var(--ink);
 }
 
-button, .button {
+dialog { width: min(46rem, 94vw); max-width: none }
+
+button {
   min-height: 2.75rem;
   padding-inline: 0.9rem;
   border: 0;
@@ -69,9 +71,9 @@ button, .button {
   font-weight: 700;
 }
 
-:is(button, .button).primary { background: #cf2a6f; color: #fff }
-:is(button:enabled, .button):hover { filter: brightness(1.07) }
-:is(button:enabled, .button):active { scale: 1.05 0.9 }
+button.primary { background: #cf2a6f; color: #fff }
+button:enabled:hover { filter: brightness(1.07) }
+button:enabled:active { scale: 1.05 0.9 }
 
 @media (hover: none) { .keys { display: none } }
 
@@ -94,7 +96,7 @@ button, .button {
   .briefing hgroup { padding: 0.6rem 0.9rem }
   .briefing h2 { font-size: 1.1rem }
   .legend { text-align: center }
-  button, .button { padding-inline: 0.65rem; font-size: 0.9rem }
+  button { padding-inline: 0.65rem; font-size: 0.9rem }
 }
 
 @media (prefers-reduced-motion: reduce) {

@@ -1,9 +1,13 @@
+import site
 import ./art/clay
 import ./art/lettering
 import ./keys
 import ./session
+import ./views/menu { Menu }
 import ./views/roster { Roster }
 import ./views/stage { Stage }
+
+const config = site.Config { base: "./" }
 
 view Page() {
   <main class="light" on.keydown={keys.press(event)}>
@@ -17,6 +21,7 @@ view Page() {
     </header>
     <div class="briefing">
       <hgroup class="slab">
+        <small>{session.invitation.caption()}</small>
         <h2>{session.chapter.title}</h2>
         <p>{session.chapter.advice}</p>
       </hgroup>
@@ -27,5 +32,6 @@ view Page() {
       </p>
     </div>
     <Stage/>
+    <Menu/>
   </main>
 }

@@ -1,10 +1,20 @@
 // Reads the picture back, for the page tests.
 import test_tabs { BrowserTab, css, wait }
+import ./rules/party { Move }
 
 pub fn press_each(tab: BrowserTab, keys: Str) {
   for key in keys.words() {
     tab.press(key)
     wait(10s)
+  }
+}
+
+pub fn play(tab: BrowserTab, moves: [Move]) {
+  for move in moves {
+    press_each(tab, match move {
+      :step(direction) => "{direction.word}"
+      :wave(direction) => "shift+{direction.word}"
+    })
   }
 }
 

@@ -1,13 +1,17 @@
 // The game that's being played, and the frame of it that's showing.
+import router
 import ./rules/game { Game }
 import ./rules/grid { Direction, Square }
 import ./rules/walk { Reach }
 import ./rules/party { Move, Party }
 import ./story/evening { Chapter }
 import ./story/film { Frame }
+import ./story/invitation { Invitation }
 import ./story/narrator
+import ./progress
 
-pub var chapter: Chapter = evening.chapters[0]
+pub var invitation = requested()
+pub var chapter: Chapter = @invitation.chapter()
 pub var game = Game(@chapter.puzzle)
 
 // The game is always up to date. While a move is being shown, the picture lags behind it.
@@ -16,7 +20,37 @@ live resting_frame = Frame.still(@game.now.party, @game.now.heading, :rest)
 pub live frame = @moving_frame else @resting_frame
 pub live is_settled = @moving_frame is none
 
-pub var remark = "Everybody saw."
+pub var remark: Text = narrator.opening
+
+// An address that names no room leads to the first one that hasn't been finished.
+fn requested() -> Invitation {
+  if router.query("room")?.to_int() is some(number) and Invitation.to_room(number) is some(room) {
+    return room
+  }
+
+  :room(progress.first_unfinished_room() else 1)
+}
+
+// This is for the browser's Back and Forward.
+task follow_address {
+  restart on router.url
+
+  if requested() != @invitation { enter(requested()) }
+}
+
+pub fn accept(chosen: Invitation) {
+  enter(chosen)
+  router.push(chosen.address())
+}
+
+fn enter(chosen: Invitation) {
+  show.stop()
+  @moving_frame = none
+  @invitation = chosen
+  @chapter = chosen.chapter()
+  @game = Game(@chapter.puzzle)
+  @remark = narrator.opening
+}
 
 pub fn step(direction: Direction) { play([:step(direction)]) }
 
@@ -54,6 +88,12 @@ fn play(moves: [Move]) {
   if moves.is_empty() or before.status != :mingling { return }
   _ = @game.play(moves)
   show(film.shoot(before, moves))
+  if @game.now.party.status == :gone and @invitation is :room(number) {
+    progress.record(number, progress.Result {
+      has_star: @game.now.repeats == 0,
+      turns: @game.now.turns,
+    })
+  }
 }
 
 pub fn undo() {

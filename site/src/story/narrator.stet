@@ -4,6 +4,8 @@ import ../rules/party { Party }
 import ./cast { Person }
 import ./film { Act, Frame }
 
+pub const opening = "Everybody saw."
+
 pub fn comment(frame: Frame) -> Text {
   party = frame.party
   if party.status is :cornered(i) {

@@ -27,6 +27,7 @@ footer { display: flex; flex-wrap: wrap; gap: 0.6rem; justify-content: center }
   animation-delay: 0.6s;
 }
 
+.escaped :global(.star) { width: 5rem; margin-top: -3.8rem; rotate: -10deg }
 .escaped h2 { font-size: 1.5rem }
 
 @keyframes plop { from { opacity: 0; scale: 1.2 0.3 } 70% { opacity: 1; scale: 0.96 1.06 } }

@@ -1,4 +1,7 @@
 // The cards that end a visit, one way or the other.
+import ../art/miniature { Star }
+import ../progress
+import ../story/invitation { Invitation }
 import ../session
 import ../story/cast { Person }
 import ../story/narrator
@@ -29,6 +32,7 @@ view Escaped() {
   now = session.game.now
 
   <section class="ending escaped slab">
+    if now.repeats == 0 { <Star/> }
     <h2>"You've lived it down."</h2>
     <p>
       "Out in {now.turns} turns. "
@@ -38,6 +42,20 @@ view Escaped() {
         "Somebody had to wave twice, though. It can be done with one wave each."
       }
     </p>
-    <footer><button on.click={session.restart()}>"Play again"</button></footer>
+    if next_room() is none and session.invitation is :room(_) {
+      <p>"That's the whole party. Nobody will ever speak of it again."</p>
+    }
+    <footer>
+      <button on.click={session.restart()}>"Play again"</button>
+      if next_room() is some(next) {
+        <button class="primary" autofocus on.click={session.accept(next)}>"Next room"</button>
+      }
+    </footer>
   </section>
+}
+
+// After the last room come any that were skipped.
+fn next_room() -> Invitation? {
+  :room(number) = session.invitation
+  Invitation.to_room(number + 1) else Invitation.room(try progress.first_unfinished_room())
 }

@@ -1,0 +1,27 @@
+// The buttons that lead away from the room, and the dialogs that they open.
+import icons { Icon }
+import widgets/dialog { Dialog }
+import ./rooms { Rooms }
+
+table Panel | title: Str {
+  rooms     | "Rooms"
+}
+
+pub view Menu() {
+  var open: Panel? = none
+
+  <nav class="menu">
+    for panel in Panel.all { <button on.click={@open = panel}>{panel.title}</button> }
+  </nav>
+  if @open is some(open) {
+    <Dialog aria-label={open.title} on.close={@open = none}>
+      <header>
+        <h2>{open.title}</h2>
+        <button aria-label="Close" on.click={@open = none}><Icon name={icons.x}/></button>
+      </header>
+      match open {
+        :rooms => <Rooms on.choose={@open = none}/>
+      }
+    </Dialog>
+  }
+}

@@ -1,0 +1,34 @@
+// The list of the evening's rooms. None is locked, so nobody is stuck on one.
+import ../art/miniature { Miniature, Star }
+import ../progress
+import ../session
+import ../story/evening
+import ../story/invitation { Invitation }
+
+pub view Rooms(on.choose) {
+  <ol class="rooms">
+    for i, chapter in evening.chapters key i {
+      invitation = Invitation.room(i + 1)
+      best = progress.best(i + 1)
+      <li>
+        <a
+          href={invitation.address()}
+          aria-current={if invitation == session.invitation { "page" }}
+          on.click.prevent={
+            session.accept(invitation)
+            on.choose()
+          }
+        >
+          <Miniature party={chapter.puzzle.start} paint={chapter.paint} is_pink={best is not none}/>
+          <strong>{chapter.title}</strong>
+          if best is some(result) {
+            <small>"{result.turns} turns"</small>
+            if result.has_star { <Star/> }
+          } else {
+            <small>"{chapter.puzzle.start.guests.size} guests"</small>
+          }
+        </a>
+      </li>
+    }
+  </ol>
+}

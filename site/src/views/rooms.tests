@@ -1,0 +1,69 @@
+import test_tabs { BrowserTab, css, open_tab, wait }
+import ../helpers { arrows, is_pink, play, press_each, remark, square_of }
+import ../rules/grid { Direction }
+import ../rules/party { Move }
+import ../story/cast
+
+with test_tabs
+
+fn wave_and_check_arrows(tab: BrowserTab, wave: Move, people: [cast.Person]) {
+  promised = arrows(tab)
+  before = people.map(who => (square_of(tab, who.name), is_pink(tab, who.name)))
+  play(tab, [wave])
+  for i, who in people {
+    (some((x, y)), was_pink) = before[i] else panic("{who.name} isn't drawn")
+    way = if is_pink(tab, who.name) == was_pink { none } else { Direction.from_name(promised[i]) }
+    expect square_of(tab, who.name) == (x + (way?.dx else 0), y + (way?.dy else 0))
+  }
+}
+
+test "the whole evening can be played, and every guest goes where their arrow pointed" {
+  set_time_limit(300s)
+  tab = open_tab("/")
+  for n, chapter in evening.chapters {
+    if n > 0 { tab.click("Next room") }
+    expect tab.texts(css("hgroup h2")) == [chapter.title]
+    party = chapter.puzzle.start
+    people = List.filled_by(party.guests.size, i => cast.guest(party.room, i))
+    for move in chapter.puzzle.solution {
+      if move is :wave(_) { wave_and_check_arrows(tab, move, people) } else { play(tab, [move]) }
+    }
+  }
+
+  expect tab.is_visible("That's the whole party. Nobody will ever speak of it again.")
+  tab.click("Rooms")
+  expect tab.count(css(".rooms .star")) == 12
+}
+
+const through_the_hall =
+  "right w right right right up a left down left left left up up d right right up up"
+
+test "the best result is kept, and the next visit starts in the next room" {
+  tab = open_tab("/")
+  for detour in ["s s", "", "s"] {
+    press_each(tab, "{detour} {through_the_hall}")
+    tab.click("Play again")
+  }
+
+  tab.reload()
+  expect tab.is_visible("Room 2 of 12")
+  tab.click("Rooms")
+  expect tab.texts(css(".rooms small"))[..2] == ["19 turns", "4 guests"]
+}
+
+test "leaving in the middle of a pause leaves it behind, and Back returns" {
+  tab = open_tab("/?room=1")
+  tab.press("right")
+  tab.press("w")
+  tab.click("Rooms")
+  tab.click(css(".rooms a", showing: "The Buffet"))
+  wait(10s)
+  expect tab.is_visible("Room 3 of 12") and tab.count(css("dialog")) == 0
+  expect remark(tab) == "Everybody saw." and tab.is_disabled("Undo")
+  tab.back()
+  expect tab.is_visible("Room 1 of 12")
+}
+
+test "an address with no such room leads to the first" {
+  expect open_tab("/?room={each("0", "13", "-1", "attic", "")}").is_visible("Room 1 of 12")
+}

@@ -46,7 +46,7 @@ main {
 .premise { margin: 0.6rem 0 0; font: italic 1.05rem / 1.35 var(--font-story); color: var(--faded) }
 .briefing { grid-area: briefing; display: grid; gap: 1.1rem; align-content: start }
 .briefing hgroup { display: grid; gap: 0.2rem; padding: 0.9rem 1.1rem 1rem; rotate: -0.8deg }
-.briefing h2 { margin: 0; font-size: 1.4rem; font-weight: 800 }
+.briefing h2 { margin: 0; font-size: 1.4rem; font-weight: 800; overflow-wrap: anywhere }
 .briefing hgroup p { margin: 0; color: inherit; line-height: 1.35 }
 .legend { margin: 0; font-size: 0.88rem; color: var(--faded) }
 

@@ -1,6 +1,7 @@
 // The game that's being played, and the frame of it that's showing.
 import router
 import ./rules/game { Game }
+import ./rules/generator { Crowd }
 import ./rules/grid { Direction, Square }
 import ./rules/walk { Reach }
 import ./rules/party { Move, Party }
@@ -24,11 +25,10 @@ pub var remark: Text = narrator.opening
 
 // An address that names no room leads to the first one that hasn't been finished.
 fn requested() -> Invitation {
-  if router.query("room")?.to_int() is some(number) and Invitation.to_room(number) is some(room) {
-    return room
-  }
-
-  :room(progress.first_unfinished_room() else 1)
+  crowd = Crowd.from_name(router.query("crowd") else "") else Crowd.lively
+  Invitation.from_seed(router.query("seed") else "", crowd)
+    else Invitation.to_room(router.query("room")?.to_int() else 0)
+    else Invitation.room(progress.first_unfinished_room() else 1)
 }
 
 // This is for the browser's Back and Forward.

@@ -1,26 +1,54 @@
 // Which room to play. It's kept in the page's address, so that it can be sent to someone.
+import unicode
+import ../rules/generator { Crowd }
 import ./evening { Chapter, chapters }
 
-pub type Invitation = room(Int)
+pub type Invitation = room(Int) | gatecrash(seed: Text, crowd: Crowd)
 
 pub fn Invitation.to_room(number: Int) -> Invitation? {
   if 1 <= number <= chapters.size { :room(number) } else { none }
 }
 
+// A phone capitalizes what's typed, and that shouldn't lead to a different party.
+pub fn Invitation.from_seed(typed: Str, crowd: Crowd) -> Invitation? {
+  seed = unicode.lower(unicode.trim(typed))
+  if seed.is_empty() { none } else { :gatecrash(seed, crowd) }
+}
+
 pub fn Invitation.address(self) -> Href {
   match self {
     :room(number) => "?room={number}"
+    :gatecrash(seed, crowd) => "?seed={seed}&crowd={crowd.name}"
   }
 }
 
 pub fn Invitation.caption(self) -> Text {
   match self {
     :room(number) => "Room {number} of {chapters.size}"
+    :gatecrash(_, crowd) => "Gatecrashing a {crowd.name} party"
   }
 }
 
 pub fn Invitation.chapter(self) -> Chapter {
   match self {
     :room(number) => chapters[number - 1]
+    :gatecrash(seed, crowd) => Chapter {
+      title: "“{seed}”",
+      advice: "You weren't even invited. This page's address leads to the same room, if you'd like company.",
+      paint: chapters[seed.bytes.sum(byte => Int(byte)) % chapters.size].paint,
+      puzzle: generator.generate(seed, crowd),
+    }
   }
+}
+
+const manners: List<Text> = [
+  "damp", "lukewarm", "tiny", "brave", "stale", "posh", "wobbly", "second",
+]
+
+const snacks: List<Text> = [
+  "trifle", "quiche", "gherkin", "sherry", "flan", "olive", "crisp", "fondue",
+]
+
+pub fn random_seed() -> Text {
+  "{manners[Random.below(manners.size)]} {snacks[Random.below(snacks.size)]} {Random.below(1000)}"
 }

@@ -1,7 +1,8 @@
 // The cards that end a visit, one way or the other.
 import ../art/miniature { Star }
 import ../progress
-import ../story/invitation { Invitation }
+import ../story/invitation { Invitation, random_seed }
+import ../rules/generator { Crowd }
 import ../session
 import ../story/cast { Person }
 import ../story/narrator
@@ -49,6 +50,8 @@ view Escaped() {
       <button on.click={session.restart()}>"Play again"</button>
       if next_room() is some(next) {
         <button class="primary" autofocus on.click={session.accept(next)}>"Next room"</button>
+      } else {
+        <button class="primary" autofocus on.click={gatecrash_another()}>"Another party"</button>
       }
     </footer>
   </section>
@@ -56,6 +59,11 @@ view Escaped() {
 
 // After the last room come any that were skipped.
 fn next_room() -> Invitation? {
-  :room(number) = session.invitation
+  :room(number) = session.invitation else return none
   Invitation.to_room(number + 1) else Invitation.room(try progress.first_unfinished_room())
+}
+
+fn gatecrash_another() {
+  crowd = if session.invitation is :gatecrash(_, same) { same } else { Crowd.heaving }
+  session.accept(:gatecrash(random_seed(), crowd))
 }

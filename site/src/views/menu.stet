@@ -1,10 +1,12 @@
 // The buttons that lead away from the room, and the dialogs that they open.
 import icons { Icon }
 import widgets/dialog { Dialog }
+import ./gatecrash { Gatecrash }
 import ./rooms { Rooms }
 
 table Panel | title: Str {
   rooms     | "Rooms"
+  gatecrash | "Gatecrash"
 }
 
 pub view Menu() {
@@ -20,6 +22,7 @@ pub view Menu() {
         <button aria-label="Close" on.click={@open = none}><Icon name={icons.x}/></button>
       </header>
       match open {
+        :gatecrash => <Gatecrash on.choose={@open = none}/>
         :rooms => <Rooms on.choose={@open = none}/>
       }
     </Dialog>

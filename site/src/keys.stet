@@ -3,7 +3,7 @@ import widgets/shortcuts { Command }
 import ./rules/grid { Direction }
 import ./session
 
-pub type Order = step(Direction) | wave(Direction) | undo | restart
+pub type Order = step(Direction) | wave(Direction) | undo | restart | hint
 
 pub const commands: List<Command<Order>> = [
   Command { id: Order.step(:north), label: "Step up", keys: "up" },
@@ -16,6 +16,7 @@ pub const commands: List<Command<Order>> = [
   Command { id: Order.wave(:east), label: "Wave right", keys: "d" },
   Command { id: Order.undo, label: "Undo", keys: "z" },
   Command { id: Order.restart, label: "Start over", keys: "r" },
+  Command { id: Order.hint, label: "Hint", keys: "h" },
 ]
 
 // These are for habit, and for keyboards on which W, A, S and D aren't together.
@@ -36,5 +37,6 @@ pub fn press(event: KeyEvent) {
     :wave(direction) => if not event.repeat { session.wave(direction) }
     :undo => session.undo()
     :restart => session.restart()
+    :hint => session.ask_for_hint()
   }
 }

@@ -4,6 +4,7 @@ import ./rules/game { Game }
 import ./rules/generator { Crowd }
 import ./rules/grid { Direction, Square }
 import ./rules/walk { Reach }
+import ./rules/hint { Hint }
 import ./rules/party { Move, Party }
 import ./story/evening { Chapter }
 import ./story/film { Frame }
@@ -22,6 +23,7 @@ pub live frame = @moving_frame else @resting_frame
 pub live is_settled = @moving_frame is none
 
 pub var remark: Text = narrator.opening
+pub var hint: Hint? = none
 
 // An address that names no room leads to the first one that hasn't been finished.
 fn requested() -> Invitation {
@@ -44,12 +46,12 @@ pub fn accept(chosen: Invitation) {
 }
 
 fn enter(chosen: Invitation) {
-  show.stop()
-  @moving_frame = none
+  settle()
   @invitation = chosen
   @chapter = chosen.chapter()
   @game = Game(@chapter.puzzle)
   @remark = narrator.opening
+  @hint = none
 }
 
 pub fn step(direction: Direction) { play([:step(direction)]) }
@@ -96,6 +98,14 @@ fn play(moves: [Move]) {
   }
 }
 
+pub fn ask_for_hint() {
+  if @game.now.party.status != :mingling { return }
+  settle()
+  found = Hint(@game.now.party)
+  @hint = found
+  @remark = narrator.whisper(@game.now.party, found)
+}
+
 pub fn undo() {
   shown = copy @frame.party
   if @game.undo() { squash_from(shown) }
@@ -114,9 +124,15 @@ action show(frames: List<Frame>) {
 
   for next in frames {
     @moving_frame = next
+    if next.beat is :wave | :squash { @hint = none }
     @remark = narrator.comment(next)
     await sleep(next.beat.length(:awful))
   }
 
+  @moving_frame = none
+}
+
+fn settle() {
+  show.stop()
   @moving_frame = none
 }

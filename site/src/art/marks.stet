@@ -1,6 +1,6 @@
-// The marks that show where a guest is looking, and which way they'll shuffle. Each is drawn around
-// a guest who stands on (0, 0).
-import ../rules/grid { Direction }
+// The marks that explain a room. A gaze and a shuffle are drawn around a guest who is on (0, 0).
+import ../rules/grid { Direction, Square }
+import ./layout
 import ../rules/party { Guest, Party }
 import ./clay { Ball, Coil, Lump }
 
@@ -42,4 +42,17 @@ pub view ShuffleMark(party: Party, guest: Guest) {
 fn beside(guest: Guest, way: Direction) -> Text {
   (x, y) = if way.dx != 0 { (way.dx * 33, 6) } else { (guest.facing.dx * -35, way.dy * 16 - 16) }
   "translate({x} {y}) rotate({degrees(way)})"
+}
+
+pub view Footprints(at: Square, is_covered: Bool) {
+  <g class="footprints" transform={layout.stand_on(at)} opacity={if is_covered { 0 } else { 1 }}>
+    for x in [-12, 12] {
+      <Ball x={x} y={-34} rx={9} ry={13} color="#3fae5a"/>
+      <Ball x={x * 5 / 6} y={-13} rx={7} ry={6} color="#3fae5a"/>
+    }
+  </g>
+}
+
+pub view Pointer(at: Square) {
+  <circle class="pointer" cy="-68" r="42" transform={layout.stand_on(at)}/>
 }

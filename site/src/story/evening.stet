@@ -21,7 +21,7 @@ pub const chapters: List<Chapter> = [
   },
   Chapter {
     title: "The Front Room",
-    advice: "Each shuffle makes one lineup and ruins another. Read the pink arrows first.",
+    advice: "A pink arrow shows where each guest will shuffle. Don't let them box you in.",
     paint: "#5a7fb8",
     puzzle: plan.puzzle(
       """
@@ -94,7 +94,7 @@ pub const chapters: List<Chapter> = [
   },
   Chapter {
     title: "The Conservatory",
-    advice: "Guests block your way as well as your view. Leave yourself a path.",
+    advice: "Each shuffle makes one lineup and ruins another. Who still needs whom?",
     paint: "#6f9a4a",
     puzzle: plan.puzzle(
       """

@@ -1,5 +1,6 @@
 // A line of commentary for each frame.
 import ../rules/grid { Direction, Square }
+import ../rules/hint { Hint }
 import ../rules/party { Party }
 import ./cast { Person }
 import ./film { Act, Frame }
@@ -26,6 +27,16 @@ pub fn comment(frame: Frame) -> Text {
 }
 
 pub fn name(party: Party, guest: Int) -> Text { cast.guest(party.room, guest).called }
+
+pub fn whisper(party: Party, hint: Hint) -> Text {
+  match hint {
+    :fool(guest, from) if from == party.you => "Wave at {name(party, guest)}, from where you are."
+    :fool(guest, from) =>
+      "Stand on the footprints at {from.label()}, and wave at {name(party, guest)}."
+    :leave => "Click the door, or step up from the doormat."
+    :dead_end => "There's no way out from here with one wave each. Try undoing."
+  }
+}
 
 // What a screen reader says of a square.
 pub fn describe(party: Party, square: Square) -> Text {

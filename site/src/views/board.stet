@@ -1,5 +1,6 @@
 // The picture of the room, with something to click on over each square.
 import ../art/layout
+import ../art/marks
 import ../art/scene { Scene }
 import ../rules/grid { Square }
 import ../rules/party { Party }
@@ -11,6 +12,10 @@ pub view Board() {
 
   <svg class="board" viewBox={layout.view_box(party.room)} role="group" aria-label="The room">
     <g aria-hidden="true"><Scene frame={session.frame} paint={session.chapter.paint}/></g>
+    if session.hint is some(:fool(guest, from)) {
+      <marks.Pointer at={party.guests[guest].at}/>
+      <marks.Footprints at={from} is_covered={from == party.you}/>
+    }
     if party.status == :mingling {
       <g class="target" role="button" aria-label="The door" on.click={session.leave()}>
         <rect x={layout.left(party.room.doormat()) + 4} y="-130" width="92" height="130" rx="10"/>

@@ -2,11 +2,13 @@
 import icons { Icon }
 import widgets/dialog { Dialog }
 import ./gatecrash { Gatecrash }
+import ./help { Help }
 import ./rooms { Rooms }
 
 table Panel | title: Str {
   rooms     | "Rooms"
   gatecrash | "Gatecrash"
+  help      | "How to play"
 }
 
 pub view Menu() {
@@ -24,6 +26,7 @@ pub view Menu() {
       match open {
         :gatecrash => <Gatecrash on.choose={@open = none}/>
         :rooms => <Rooms on.choose={@open = none}/>
+        :help => <Help/>
       }
     </Dialog>
   }

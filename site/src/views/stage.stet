@@ -17,6 +17,12 @@ pub view Stage() {
       <button disabled={turns == 0} on.click={session.restart()}>
         <Icon name={icons.rotate_ccw}/>"Start over"
       </button>
+      <button
+        disabled={session.game.now.party.status != :mingling}
+        on.click={session.ask_for_hint()}
+      >
+        <Icon name={icons.lightbulb}/>"Hint"
+      </button>
       <span class="turns">{turns.with_noun("turn", "turns")}</span>
     </div>
   </section>

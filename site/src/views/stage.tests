@@ -1,0 +1,42 @@
+import test_tabs { css, open_tab, wait }
+import ../helpers { click_each, press_each, remark }
+
+with test_tabs
+
+test "a hint marks where to stand, until you wave" {
+  tab = open_tab("/")
+  tab.click("Hint")
+  expect remark(tab) == "Stand on the footprints at B4, and wave at Clive."
+  expect tab.attribute(css(".footprints"), "transform") == "translate(150 352)"
+  press_each(tab, "up down right")
+  expect tab.count(css(".footprints")) == 1
+  press_each(tab, "w")
+  expect tab.count(css(".footprints")) == 0
+}
+
+test "doing as the hints say gets you out" {
+  tab = open_tab("/?room=6")
+  for _ in 0..5 {
+    tab.press("h")
+    hint = remark(tab)
+    if hint.strip_prefix("Stand on the footprints at ") is some(rest) {
+      click_each(tab, rest.first_bytes(2))
+    }
+
+    name = tab.texts(css(".roster li")).first_where(it => hint.contains(it))
+      else panic("the hint names nobody")
+    tab.click(css(".target[aria-label*='{name}']"))
+    wait(10s)
+  }
+
+  tab.press("h")
+  expect remark(tab) == "Click the door, or step up from the doormat."
+}
+
+test "a hint admits to a dead end" {
+  // The guest on D3 shuffles into the only gangway.
+  tab = open_tab("/?room=2")
+  click_each(tab, "D4 D3")
+  tab.click("Hint")
+  expect remark(tab).starts_with("There's no way out from here")
+}

@@ -59,6 +59,7 @@ main {
 }
 
 dialog { width: min(46rem, 94vw); max-width: none }
+dialog.compact { width: min(26rem, 94vw) }
 
 button {
   min-height: 2.75rem;

@@ -10,6 +10,9 @@ import ./story/evening { Chapter }
 import ./story/film { Frame }
 import ./story/invitation { Invitation }
 import ./story/narrator
+import ./settings
+import ./speaker
+import ./story/soundtrack
 import ./progress
 
 pub var invitation = requested()
@@ -126,7 +129,8 @@ action show(frames: List<Frame>) {
     @moving_frame = next
     if next.beat is :wave | :squash { @hint = none }
     @remark = narrator.comment(next)
-    await sleep(next.beat.length(:awful))
+    if settings.has_sound { speaker.play(soundtrack.notes(next)) }
+    await sleep(next.beat.length(settings.pause))
   }
 
   @moving_frame = none

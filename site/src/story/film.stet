@@ -1,4 +1,5 @@
 // The rules settle a move at once. This spins it out into frames, for the page to show in turn.
+import json { Json }
 import ../rules/grid { Direction }
 import ../rules/party { Move, Party }
 
@@ -7,6 +8,8 @@ pub table Pause | label: Str   | length: Duration {
   awful         | "Awful"      | 1500ms
   unbearable    | "Unbearable" | 5s
 }
+
+Pause is Json
 
 // What a fooled guest goes through, in order.
 pub type Act = greeting | pause | glance | blush | shuffle

@@ -3,12 +3,14 @@ import icons { Icon }
 import widgets/dialog { Dialog }
 import ./gatecrash { Gatecrash }
 import ./help { Help }
+import ./options { Options }
 import ./rooms { Rooms }
 
 table Panel | title: Str {
   rooms     | "Rooms"
   gatecrash | "Gatecrash"
   help      | "How to play"
+  options   | "Options"
 }
 
 pub view Menu() {
@@ -18,7 +20,11 @@ pub view Menu() {
     for panel in Panel.all { <button on.click={@open = panel}>{panel.title}</button> }
   </nav>
   if @open is some(open) {
-    <Dialog aria-label={open.title} on.close={@open = none}>
+    <Dialog
+      class.compact={open is :gatecrash | :options}
+      aria-label={open.title}
+      on.close={@open = none}
+    >
       <header>
         <h2>{open.title}</h2>
         <button aria-label="Close" on.click={@open = none}><Icon name={icons.x}/></button>
@@ -27,6 +33,7 @@ pub view Menu() {
         :gatecrash => <Gatecrash on.choose={@open = none}/>
         :rooms => <Rooms on.choose={@open = none}/>
         :help => <Help/>
+        :options => <Options/>
       }
     </Dialog>
   }

@@ -5,7 +5,7 @@
 //     .     Clive   .  Priya  .       Clive faces down, and Priya faces right.
 //     you   .       .  .      .
 import test_tabs { css, open_tab, wait }
-import ./helpers { arrows, is_pink, press_each, remark, square_of }
+import ./helpers { arrows, is_pink, open_quietly, press_each, remark, square_of }
 
 with test_tabs
 
@@ -66,4 +66,19 @@ test "starting over can be undone" {
   expect square_of(tab, "you") == (0, 3) and not is_pink(tab, "clive")
   press_each(tab, "z")
   expect square_of(tab, "you") == (1, 3) and is_pink(tab, "clive")
+}
+
+test "a blocked guest shows where they'll go instead, and where they'd rather" {
+  tab = open_tab("/?room=12")
+  expect arrows(tab)[..3] == ["west", "nowhere", "north"]
+  expect tab.attribute(css("[data-guest='0'] .blocked"), "data-way") == "east"
+
+  // An arrow is drawn pointing up, and then turned clockwise.
+  expect tab.attribute(css("[data-guest='0'] .shuffle"), "transform")
+    == "translate(-34 0) rotate(270)"
+}
+
+test "random clicks don't break the page" {
+  set_time_limit(120s)
+  open_quietly("/?room=5").run_random_steps(80)
 }

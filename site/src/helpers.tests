@@ -1,6 +1,14 @@
 // Reads the picture back, for the page tests.
-import test_tabs { BrowserTab, css, wait }
+import test_tabs { BrowserTab, css, open_blank_tab, wait }
 import ./rules/party { Move }
+
+// Sound moves a test from the simulated browser to Chromium, which is slow for a long game.
+pub fn open_quietly(address: Str) -> BrowserTab {
+  tab = open_blank_tab()
+  tab.store(:local, "everybody-waves-once.settings", `{"pause": "awful", "has_sound": false}`)
+  tab.visit(address)
+  tab
+}
 
 pub fn press_each(tab: BrowserTab, keys: Str) {
   for key in keys.words() {

@@ -30,7 +30,7 @@ pub view ShuffleMark(party: Party, guest: Guest) {
       <Lump d={arrow} color="#ee3f86"/>
     </g>
   } else {
-    <g class="shuffle" data-way="nowhere" transform="translate(0 6)">
+    <g class="shuffle" data-way="nowhere" transform="translate(0 -20)">
       <circle class="edge" r="10"/>
       <Ball x={0} y={0} rx={10} ry={10} color="#ee3f86"/>
       <Coil d="M-4-4l8 8m0-8l-8 8" width={3.0} color="#fff"/>
@@ -40,7 +40,7 @@ pub view ShuffleMark(party: Party, guest: Guest) {
 
 // An arrow up or down goes at the guest's back, where it doesn't cover their face.
 fn beside(guest: Guest, way: Direction) -> Text {
-  (x, y) = if way.dx != 0 { (way.dx * 33, 6) } else { (guest.facing.dx * -35, way.dy * 16 - 16) }
+  (x, y) = if way.dx != 0 { (way.dx * 34, 0) } else { (guest.facing.dx * -35, way.dy * 16 - 16) }
   "translate({x} {y}) rotate({degrees(way)})"
 }
 

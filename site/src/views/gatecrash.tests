@@ -1,11 +1,11 @@
 import test_tabs { css, open_tab }
-import ../helpers { arrows, play }
+import ../helpers { arrows, open_quietly, play }
 import ../rules/generator
 
 with test_tabs
 
 test "a seed's room can be played out, and leads on to another" {
-  tab = open_tab("/?seed=trifle&crowd=cosy")
+  tab = open_quietly("/?seed=trifle&crowd=cosy")
   play(tab, generator.generate("trifle", :cosy).solution)
   tab.click("Another party")
   expect tab.is_visible("4 witnesses to go") and tab.texts(css("hgroup h2")) != ["“trifle”"]

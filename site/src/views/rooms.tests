@@ -1,5 +1,5 @@
 import test_tabs { BrowserTab, css, open_tab, wait }
-import ../helpers { arrows, is_pink, play, press_each, remark, square_of }
+import ../helpers { arrows, is_pink, open_quietly, play, press_each, remark, square_of }
 import ../rules/grid { Direction }
 import ../rules/party { Move }
 import ../story/cast
@@ -19,7 +19,7 @@ fn wave_and_check_arrows(tab: BrowserTab, wave: Move, people: [cast.Person]) {
 
 test "the whole evening can be played, and every guest goes where their arrow pointed" {
   set_time_limit(300s)
-  tab = open_tab("/")
+  tab = open_quietly("/")
   for n, chapter in evening.chapters {
     if n > 0 { tab.click("Next room") }
     expect tab.texts(css("hgroup h2")) == [chapter.title]
@@ -39,7 +39,7 @@ const through_the_hall =
   "right w right right right up a left down left left left up up d right right up up"
 
 test "the best result is kept, and the next visit starts in the next room" {
-  tab = open_tab("/")
+  tab = open_quietly("/")
   for detour in ["s s", "", "s"] {
     press_each(tab, "{detour} {through_the_hall}")
     tab.click("Play again")
@@ -49,6 +49,29 @@ test "the best result is kept, and the next visit starts in the next room" {
   expect tab.is_visible("Room 2 of 12")
   tab.click("Rooms")
   expect tab.texts(css(".rooms small"))[..2] == ["19 turns", "4 guests"]
+}
+
+test "fooling someone twice costs the star, and a slower game with a star replaces that result" {
+  // A guest who is wedged in doesn't move, so the same wave fools them again.
+  puzzle = evening.chapters[5].puzzle
+  moves = puzzle.solution
+  places =
+    List.filled_by(moves.size + 1, n => puzzle.start.after(moves[..n]).guests.map(it => it.at))
+  is_wedged = List.filled_by(moves.size, n => moves[n] is :wave(_) and places[n] == places[n + 1])
+  wedged = is_wedged.find(true) else panic("nobody is wedged in")
+
+  tab = open_quietly("/?room=6")
+  play(tab, moves[..wedged + 1] + moves[wedged..])
+  expect tab.has_text(css(".ending"), "Somebody had to wave twice") and tab.count(css(".star")) == 0
+  tab.click("Rooms")
+  expect tab.texts(css(".rooms small"))[5] == "{moves.size + 1} turns"
+    and tab.count(css(".star")) == 0
+  tab.click(css(".rooms a", showing: "The Pantry"))
+  press_each(tab, "s s s")
+  play(tab, moves)
+  tab.click("Rooms")
+  expect tab.texts(css(".rooms small"))[5] == "{moves.size + 3} turns"
+    and tab.count(css(".rooms .star")) == 1
 }
 
 test "leaving in the middle of a pause leaves it behind, and Back returns" {

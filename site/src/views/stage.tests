@@ -1,5 +1,5 @@
 import test_tabs { css, open_tab, wait }
-import ../helpers { click_each, press_each, remark }
+import ../helpers { click_each, open_quietly, press_each, remark }
 
 with test_tabs
 
@@ -15,7 +15,7 @@ test "a hint marks where to stand, until you wave" {
 }
 
 test "doing as the hints say gets you out" {
-  tab = open_tab("/?room=6")
+  tab = open_quietly("/?room=6")
   for _ in 0..5 {
     tab.press("h")
     hint = remark(tab)

@@ -76,6 +76,13 @@ button.primary { background: #cf2a6f; color: #fff }
 button:enabled:hover { filter: brightness(1.07) }
 button:enabled:active { scale: 1.05 0.9 }
 
+@media (height < 50rem) {
+  main, .briefing { row-gap: 0.65rem }
+  .premise { font-size: 0.92rem; line-height: 1.25 }
+  .briefing hgroup { padding-block: 0.6rem 0.8rem; font-size: 0.9rem }
+  .legend { font-size: 0.8rem }
+}
+
 @media (hover: none) { .keys { display: none } }
 
 @media (width < 52rem) and (orientation: landscape) {
@@ -97,6 +104,7 @@ button:enabled:active { scale: 1.05 0.9 }
   .briefing hgroup { padding: 0.6rem 0.9rem }
   .briefing h2 { font-size: 1.1rem }
   .legend { text-align: center }
+  .keys { display: none }
   button { padding-inline: 0.65rem; font-size: 0.9rem }
 }
 

@@ -28,7 +28,7 @@ view Page() {
       <Roster party={session.frame.party}/>
       <p class="legend">
         "Click the floor to walk, and a guest to wave."
-        <span class="keys">" Or step with the arrow keys, and wave with W A S D."</span>
+        <span class="keys">" Or step with the arrow keys, and wave with WASD."</span>
       </p>
     </div>
     <Stage/>

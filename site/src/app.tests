@@ -82,3 +82,12 @@ test "random clicks don't break the page" {
   set_time_limit(120s)
   open_quietly("/?room=5").run_random_steps(80)
 }
+
+test "the largest room fits a phone, and a small laptop" {
+  (width, height) = each((360, 740), (1280, 720))
+  tab = open_tab("/?room=12")
+  tab.resize(width, height)
+  expect not tab.overflows_horizontally(css("html"))
+  controls = tab.bounding_box(css(".controls"))
+  expect controls.y + controls.height <= F64(height)
+}

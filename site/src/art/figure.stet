@@ -100,7 +100,7 @@ view Neckwear(extra: Extra) {
     :pearls => for i in -2..=2 {
       <Ball x={i * 5} y={3 - i * i} rx={3} ry={3} color="#fffaf0"/>
     }
-    :bow_tie => <Lump d="M0 0l10-5q3 6 0 12l-10-4l-10 4q-3-6 0-12z" color="#2f4f96"/>
+    :bow_tie => <Lump d="M0 0l10-5q3 6 0 12l-10-4l-10 4q-3-6 0-12z" color="#fff6e6"/>
     else => {}
   }
 }

@@ -56,7 +56,7 @@ view Occupants(frame: Frame) {
   guests = List.filled_by(frame.party.guests.size, i => staging.guest(frame, i))
   actors = (guests + [staging.you(frame)]).sorted_by(actor => actor.at.1)
 
-  for row in 0..=room.height {
+  for row in 0..room.height {
     for piece in room.furniture if piece.at.y == row key piece.at.x {
       <g class="piece" transform={layout.stand_on(piece.at)}>
         <furniture.Model kind={piece.kind}/>

@@ -7,7 +7,7 @@ pub type Extra = plain | glasses | moustache | pearls | bow_tie
 // No guest has any pink or red on them until they've been fooled.
 pub table Person | called: Str | skin: Literal | top: Literal | hair: Hair | hair_color: Literal
     | extra: Extra {
-  you     | "You"       | "#f0664e" | "#fff6e6" | :party_hat | "#5a3220" | :bow_tie
+  you     | "You"       | "#f0664e" | "#bf3a26" | :party_hat | "#5a3220" | :bow_tie
   maureen | "Maureen"   | "#9fd0e8" | "#3f62b0" | :bun       | "#f3f0ea" | :pearls
   clive   | "Clive"     | "#b9d875" | "#8a5a34" | :tufts     | "#6b625c" | :moustache
   priya   | "Priya"     | "#f7cf5a" | "#23867c" | :bob       | "#2f2838" | :plain

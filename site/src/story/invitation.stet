@@ -34,7 +34,7 @@ pub fn Invitation.chapter(self) -> Chapter {
     :room(number) => chapters[number - 1]
     :gatecrash(seed, crowd) => Chapter {
       title: "“{seed}”",
-      advice: "You weren't even invited. This page's address leads to the same room, if you'd like company.",
+      advice: "You weren't even invited. Send a friend this page's address, and they'll get the same room.",
       paint: chapters[seed.bytes.sum(byte => Int(byte)) % chapters.size].paint,
       puzzle: generator.generate(seed, crowd),
     }

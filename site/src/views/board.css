@@ -2,6 +2,7 @@
   display: block;
   width: 100%;
   height: 100%;
+  overflow: visible;
   user-select: none;
   touch-action: manipulation;
   -webkit-tap-highlight-color: transparent;

@@ -15,5 +15,6 @@
 @media (width < 52rem) {
   .remark { font-size: 1.05rem }
   .controls { gap: 0.4rem }
+  .controls :global(svg) { display: none }
   .turns { min-width: 0; font-size: 0.8rem }
 }

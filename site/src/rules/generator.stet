@@ -76,8 +76,10 @@ fn take_back_with_newcomer(edit rng: random.Rng, party: Party, places: [Square])
 
 // A party from which a walk and a wave could have led to this one.
 fn take_back_a_wave(edit rng: random.Rng, party: Party) -> Party? {
-  places = Reach(party).squares()
   var options = shuffles_to_take_back(party)
+  if options.is_empty() { return none }
+
+  places = Reach(party).squares()
   rng.shuffle(edit options)
   for (i, guest) in options {
     var guests = copy party.guests
@@ -122,6 +124,7 @@ fn shuffles_to_take_back(party: Party) -> List<(Int, Guest)> {
     for facing in Direction.all {
       for favors in Hand.all {
         earlier = Guest { at: guest.at.next(facing.turned(favors).opposite()), facing, favors }
+        if not party.guests.any(other => other.at.leads_to(earlier.at, facing)) { continue }
         if party.is_vacant(earlier.at) and is_good_place(party.room, earlier.at) {
           found.push((i, earlier))
         }

@@ -11,6 +11,7 @@ footer { display: flex; flex-wrap: wrap; gap: 0.6rem; justify-content: center }
   align-items: center;
   justify-content: space-between;
   padding: 0.6rem 1.1rem;
+  background: #f7d35c;
 }
 
 .cornered button { flex: none }

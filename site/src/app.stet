@@ -22,8 +22,8 @@ view Page() {
     <div class="briefing">
       <hgroup class="slab">
         <small>{session.invitation.caption()}</small>
-        <h2>{session.chapter.title}</h2>
-        <p>{session.chapter.advice}</p>
+        <h2>{session.venue.title}</h2>
+        <p>{session.venue.advice}</p>
       </hgroup>
       <Roster party={session.frame.party}/>
       <p class="legend">

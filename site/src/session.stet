@@ -1,23 +1,22 @@
 // The game that's being played, and the frame of it that's showing.
 import router
+import ./progress
 import ./rules/game { Game }
 import ./rules/generator { Crowd }
 import ./rules/grid { Direction, Square }
-import ./rules/walk { Reach }
 import ./rules/hint { Hint }
 import ./rules/party { Move, Party }
-import ./story/evening { Chapter }
+import ./rules/walk { Reach }
+import ./settings
+import ./speaker
 import ./story/film { Frame }
 import ./story/invitation { Invitation }
 import ./story/narrator
-import ./settings
-import ./speaker
 import ./story/soundtrack
-import ./progress
 
 pub var invitation = requested()
-pub var chapter: Chapter = @invitation.chapter()
-pub var game = Game(@chapter.puzzle)
+pub var venue = @invitation.venue()
+pub var game = Game(@venue.puzzle)
 
 // The game is always up to date. While a move is being shown, the picture lags behind it.
 var moving_frame: Frame? = none
@@ -51,8 +50,8 @@ pub fn accept(chosen: Invitation) {
 fn enter(chosen: Invitation) {
   settle()
   @invitation = chosen
-  @chapter = chosen.chapter()
-  @game = Game(@chapter.puzzle)
+  @venue = chosen.venue()
+  @game = Game(@venue.puzzle)
   @remark = narrator.opening
   @hint = none
 }

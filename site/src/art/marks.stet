@@ -1,8 +1,8 @@
 // The marks that explain a room. A gaze and a shuffle are drawn around a guest who is on (0, 0).
 import ../rules/grid { Direction, Square }
-import ./layout
 import ../rules/party { Guest, Party }
 import ./clay { Ball, Coil, Lump }
+import ./layout
 
 const arrow = "M-5 13q5 3 10 0v-11h7q2-1 0-4l-10-13q-2-2-4 0l-10 13q-2 3 0 4h7z"
 

@@ -19,12 +19,14 @@ pub table Crowd | label: Str | guests: Int | width: Int | height: Int | pieces: 
 const max_drafts = 1000
 const rooms_to_compare = 8
 
-// This stands in if every draft fails. The build solves it, so it's always there.
-const spare_room: Puzzle = plan.puzzle(". . . .\n. <^ . .\n. v> >^ .\nyou . . .", door: 2)
+// This stands in if every draft fails.
+fn spare_room() -> Puzzle {
+  plan.puzzle(". . . .\n. <^ . .\n. v> >^ .\nyou . . .", door: 2)
+}
 
 pub fn generate(seed: Str, crowd: Crowd) -> Puzzle {
   var rng = random.new(fnv.hash_64(seed))
-  var hardest = copy spare_room, least_luck = 2.0, compared = 0
+  var hardest = spare_room(), least_luck = 2.0, compared = 0
   for _ in 0..max_drafts {
     party = draft(edit rng, crowd) else continue
     prospects = solver.prospects(party)
@@ -60,7 +62,7 @@ fn draft(edit rng: random.Rng, crowd: Crowd) -> Party? {
 
 fn invite(party: Party, at: Square) -> Party? {
   newcomer = Guest { at, facing: :south, favors: :left, is_pink: true }
-  Party.of(party.room, party.you, party.guests + [newcomer])
+  Party.of(party.room, party.you, copy party.guests + [newcomer])
 }
 
 // Guests who are scattered at random seldom line up, so each is added only where they'll be of use.

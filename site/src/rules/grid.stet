@@ -20,6 +20,8 @@ pub fn Direction.opposite(self) -> Direction {
 
 // The direction that's on this hand of someone who faces `self`.
 pub fn Direction.turned(self, hand: Hand) -> Direction {
+  claim (result.dx, result.dy) == if hand == :right { (-@dy, @dx) } else { (@dy, -@dx) }
+
   clockwise: Direction = match self {
     :north => :east
     :east => :south

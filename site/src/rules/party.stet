@@ -37,7 +37,7 @@ fn stand_apart(guests: [Guest]) -> Bool {
 pub fn Party.of(room: Room, you: Square, guests: List<Guest>) -> Party? {
   if not room.is_floor(you) or not stand_apart(guests) { return none }
   if guests.any(guest => not room.is_floor(guest.at) or guest.at == you) { return none }
-  Party { room, you, guests, status: :mingling }
+  Party { room: copy room, you, guests, status: :mingling }
 }
 
 pub fn Party.is_all_pink(self) -> Bool { @guests.all(guest => guest.is_pink) }
@@ -50,6 +50,8 @@ pub fn Party.guest_at(self, square: Square) -> Int? {
 
 // Your own square counts as vacant. You're in front of anyone you fool, so never in their way.
 pub fn Party.is_vacant(self, square: Square) -> Bool {
+  claim result == (@room.is_floor(square) and every guest in @guests { guest.at != square })
+
   @room.is_floor(square) and not @guests.any(guest => guest.at == square)
 }
 

@@ -1,6 +1,4 @@
-import ./plan
-
-fn party(text: Str) -> Party { plan.parse(text) else panic("that isn't a floor plan") }
+import ./plan { party }
 
 fn wave_east(text: Str) -> Reaction { party(text).reaction(party(text).you, :east) }
 

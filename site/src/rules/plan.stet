@@ -47,8 +47,11 @@ table arrow(symbol: u8) -> Direction? {
   else => none
 }
 
-// This is for constants. The build works those out, so a room with no way out can't be built.
+// These two are for plans that are written in the source, where a mistake is a bug.
+pub fn party(plan: Str, door: Int = 0) -> Party {
+  parse(plan, door) else panic("this floor plan has a mistake in it")
+}
+
 pub fn puzzle(plan: Str, door: Int = 0) -> Puzzle {
-  party = parse(plan, door) else panic("this floor plan has a mistake in it")
-  Puzzle.solved(party) else panic("this room has no way out")
+  Puzzle.solved(party(plan, door)) else panic("this room has no way out")
 }

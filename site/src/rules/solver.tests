@@ -1,7 +1,5 @@
-import ./plan
+import ./plan { party }
 import ./puzzle { Puzzle }
-
-fn party(text: Str) -> Party { plan.parse(text) else panic("that isn't a floor plan") }
 
 test "the way out has the walk, the wave and the door" {
   found = prospects(party("you . .\n. <v <^*\n. . ."))

@@ -1,7 +1,7 @@
 import ./plan
 
 fn steps(text: Str, x: Int, y: Int) -> List<Move>? {
-  Reach(plan.parse(text) else panic("that isn't a floor plan")).steps_to(Square(x, y))
+  Reach(plan.party(text)).steps_to(Square(x, y))
 }
 
 test "a walk takes the shortest way round" {

@@ -1,15 +1,20 @@
-// The twelve rooms of the evening. They're a constant, so the build has to solve every one.
+// The twelve rooms of the evening. plan.stet explains their floor plans.
+import ../rules/party { Party }
 import ../rules/plan
 import ../rules/puzzle { Puzzle }
 
-pub data Chapter { title: Text, advice: Text, paint: Literal, puzzle: Puzzle }
+pub data Chapter { title: Text, advice: Text, paint: Literal, start: Party }
+
+pub fn Chapter.puzzle(self) -> Puzzle {
+  Puzzle.solved(@start) else panic("this room has no way out")
+}
 
 pub const chapters: List<Chapter> = [
   Chapter {
     title: "The Hall",
     advice: "Stand where a guest is looking, check that someone is behind them, and wave.",
     paint: "#3f8f8a",
-    puzzle: plan.puzzle(
+    start: plan.party(
       """
         plant .     .     .     lamp
         .     <^    .     .     .
@@ -23,7 +28,7 @@ pub const chapters: List<Chapter> = [
     title: "The Front Room",
     advice: "A pink arrow shows where each guest will shuffle. Don't let them box you in.",
     paint: "#5a7fb8",
-    puzzle: plan.puzzle(
+    start: plan.party(
       """
         lamp  .     .     .     books
         .     ^<    .     >v    .
@@ -37,7 +42,7 @@ pub const chapters: List<Chapter> = [
     title: "The Buffet",
     advice: "You can wave over anything low. A cake is no obstacle to humiliation.",
     paint: "#c98a3a",
-    puzzle: plan.puzzle(
+    start: plan.party(
       """
         .     .     .     .     .     plant
         .     ^<    .     cake  .     .
@@ -51,7 +56,7 @@ pub const chapters: List<Chapter> = [
     title: "The Study",
     advice: "You can't see through anything tall, but someone hiding behind it still counts as behind.",
     paint: "#4f7d55",
-    puzzle: plan.puzzle(
+    start: plan.party(
       """
         books books .     .     .     lamp
         .     <v    ^>    .     .     .
@@ -66,7 +71,7 @@ pub const chapters: List<Chapter> = [
     title: "The Kitchen",
     advice: "If someone is in the way, a guest shuffles to the other side. Watch the arrows flip.",
     paint: "#4a9bb5",
-    puzzle: plan.puzzle(
+    start: plan.party(
       """
         music .     .     .     .     plant
         .     .     <v    ^<    .     .
@@ -81,7 +86,7 @@ pub const chapters: List<Chapter> = [
     title: "The Pantry",
     advice: "A guest with no room on either side has to blush on the spot.",
     paint: "#a8683f",
-    puzzle: plan.puzzle(
+    start: plan.party(
       """
         books .     .     .     lamp
         .     .     ^>    >^    .
@@ -96,7 +101,7 @@ pub const chapters: List<Chapter> = [
     title: "The Conservatory",
     advice: "Each shuffle makes one lineup and ruins another. Who still needs whom?",
     paint: "#6f9a4a",
-    puzzle: plan.puzzle(
+    start: plan.party(
       """
         plant .     .     plant .     .
         .     <v    >^    .     .     .
@@ -111,7 +116,7 @@ pub const chapters: List<Chapter> = [
     title: "The Dining Room",
     advice: "Someone has to be last. Work out who'll be left standing behind them.",
     paint: "#7a62a8",
-    puzzle: plan.puzzle(
+    start: plan.party(
       """
         .     .     .     books .     .     lamp
         .     <v    .     .     .     .     .
@@ -126,7 +131,7 @@ pub const chapters: List<Chapter> = [
     title: "The Dance Floor",
     advice: "Nobody is dancing. Everybody saw.",
     paint: "#3d4a94",
-    puzzle: plan.puzzle(
+    start: plan.party(
       """
         lamp  .     .     .     .     music
         .     .     <v    .     ^<    .
@@ -141,7 +146,7 @@ pub const chapters: List<Chapter> = [
     title: "The Library",
     advice: "It's very quiet in here, which makes the pause worse.",
     paint: "#6b5a48",
-    puzzle: plan.puzzle(
+    start: plan.party(
       """
         books books .     books .     .     lamp
         .     .     <v    .     ^<    .     .
@@ -156,7 +161,7 @@ pub const chapters: List<Chapter> = [
     title: "The Speeches",
     advice: "The host would like to thank you all for waving.",
     paint: "#2f7a8c",
-    puzzle: plan.puzzle(
+    start: plan.party(
       """
         plant .     .     .     .     .     lamp
         .     .     ^>    ^<    .     >v    .
@@ -171,7 +176,7 @@ pub const chapters: List<Chapter> = [
     title: "The Long Goodbye",
     advice: "Ten witnesses, one door, and your taxi is outside.",
     paint: "#54467e",
-    puzzle: plan.puzzle(
+    start: plan.party(
       """
         lamp  .     .     .     .     .     plant
         .     .     ^>    ^>    >^    .     .

@@ -2,7 +2,7 @@ import ../rules/plan
 import ./narrator
 
 fn script(text: Str, moves: [Move]) -> List<Text> {
-  shoot(plan.parse(text) else panic("that isn't a floor plan"), moves).map(narrator.comment)
+  shoot(plan.party(text), moves).map(narrator.comment)
 }
 
 test "a fooled guest waves, waits, looks round, blushes and shuffles" {

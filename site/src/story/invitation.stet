@@ -1,7 +1,8 @@
 // Which room to play. It's kept in the page's address, so that it can be sent to someone.
 import unicode
 import ../rules/generator { Crowd }
-import ./evening { Chapter, chapters }
+import ../rules/puzzle { Puzzle }
+import ./evening { chapters }
 
 pub type Invitation = room(Int) | gatecrash(seed: Text, crowd: Crowd)
 
@@ -29,10 +30,20 @@ pub fn Invitation.caption(self) -> Text {
   }
 }
 
-pub fn Invitation.chapter(self) -> Chapter {
+pub data Venue { title: Text, advice: Text, paint: Literal, puzzle: Puzzle }
+
+pub fn Invitation.venue(self) -> Venue {
   match self {
-    :room(number) => chapters[number - 1]
-    :gatecrash(seed, crowd) => Chapter {
+    :room(number) => {
+      chapter = chapters[number - 1]
+      Venue {
+        title: chapter.title,
+        advice: chapter.advice,
+        paint: chapter.paint,
+        puzzle: chapter.puzzle(),
+      }
+    }
+    :gatecrash(seed, crowd) => Venue {
       title: "“{seed}”",
       advice: "You weren't even invited. Send a friend this page's address, and they'll get the same room.",
       paint: chapters[seed.bytes.sum(byte => Int(byte)) % chapters.size].paint,

@@ -8,7 +8,7 @@
   -webkit-tap-highlight-color: transparent;
 }
 
-.target { fill: transparent; cursor: pointer }
+.target { fill: transparent; cursor: pointer; outline: none }
 .landing { stroke-width: 3; stroke-dasharray: 7 6; stroke-linecap: round; pointer-events: none }
 
 @media (hover: hover) {

@@ -11,13 +11,20 @@ pub view Board() {
   party = session.frame.party
 
   <svg class="board" viewBox={layout.view_box(party.room)} role="group" aria-label="The room">
-    <g aria-hidden="true"><Scene frame={session.frame} paint={session.chapter.paint}/></g>
+    <g aria-hidden="true"><Scene frame={session.frame} paint={session.venue.paint}/></g>
     if session.hint is some(:fool(guest, from)) {
       <marks.Pointer at={party.guests[guest].at}/>
       <marks.Footprints at={from} is_covered={from == party.you}/>
     }
     if party.status == :mingling {
-      <g class="target" role="button" aria-label="The door" on.click={session.leave()}>
+      <g
+        class="target"
+        role="button"
+        aria-label="The door"
+        tabindex="-1"
+        on.click={session.leave()}
+        on.keydown.enter={session.leave()}
+      >
         <rect x={layout.left(party.room.doormat()) + 4} y="-130" width="92" height="130" rx="10"/>
       </g>
       for square in party.room.squares() key (square.x, square.y) {
@@ -27,13 +34,16 @@ pub view Board() {
   </svg>
 }
 
+// The arrow keys already reach every square, so Tab skips these.
 view Target(party: Party, square: Square) {
   <g
     class="target"
     data-square={square.label()}
     role="button"
     aria-label={narrator.describe(party, square)}
+    tabindex="-1"
     on.click={session.choose(square)}
+    on.keydown.enter={session.choose(square)}
   >
     <rect
       x={layout.left(square)}

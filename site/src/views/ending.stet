@@ -1,10 +1,10 @@
 // The cards that end a visit, one way or the other.
 import ../art/miniature { Star }
 import ../progress
-import ../story/invitation { Invitation, random_seed }
 import ../rules/generator { Crowd }
 import ../session
 import ../story/cast { Person }
+import ../story/invitation { Invitation, random_seed }
 import ../story/narrator
 
 pub view Ending() {

@@ -19,13 +19,13 @@ pub view Rooms(on.choose) {
             on.choose()
           }
         >
-          <Miniature party={chapter.puzzle.start} paint={chapter.paint} is_pink={best is not none}/>
+          <Miniature party={chapter.start} paint={chapter.paint} is_pink={best is not none}/>
           <strong>{chapter.title}</strong>
           if best is some(result) {
             <small>"{result.turns} turns"</small>
             if result.has_star { <Star/> }
           } else {
-            <small>"{chapter.puzzle.start.guests.size} guests"</small>
+            <small>"{chapter.start.guests.size} guests"</small>
           }
         </a>
       </li>

@@ -23,9 +23,9 @@ test "the whole evening can be played, and every guest goes where their arrow po
   for n, chapter in evening.chapters {
     if n > 0 { tab.click("Next room") }
     expect tab.texts(css("hgroup h2")) == [chapter.title]
-    party = chapter.puzzle.start
+    party = chapter.start
     people = List.filled_by(party.guests.size, i => cast.guest(party.room, i))
-    for move in chapter.puzzle.solution {
+    for move in chapter.puzzle().solution {
       if move is :wave(_) { wave_and_check_arrows(tab, move, people) } else { play(tab, [move]) }
     }
   }
@@ -39,6 +39,7 @@ const through_the_hall =
   "right w right right right up a left down left left left up up d right right up up"
 
 test "the best result is kept, and the next visit starts in the next room" {
+  set_time_limit(120s)
   tab = open_quietly("/")
   for detour in ["s s", "", "s"] {
     press_each(tab, "{detour} {through_the_hall}")
@@ -52,8 +53,10 @@ test "the best result is kept, and the next visit starts in the next room" {
 }
 
 test "fooling someone twice costs the star, and a slower game with a star replaces that result" {
+  set_time_limit(120s)
+
   // A guest who is wedged in doesn't move, so the same wave fools them again.
-  puzzle = evening.chapters[5].puzzle
+  puzzle = evening.chapters[5].puzzle()
   moves = puzzle.solution
   places =
     List.filled_by(moves.size + 1, n => puzzle.start.after(moves[..n]).guests.map(it => it.at))

@@ -4,7 +4,7 @@
 //     .     Maureen .  .      .       Maureen faces left,
 //     .     Clive   .  Priya  .       Clive faces down, and Priya faces right.
 //     you   .       .  .      .
-import test_tabs { css, open_tab, wait }
+import test_tabs { BrowserTab, css, open_tab, wait }
 import ./helpers { arrows, is_pink, open_quietly, press_each, remark, square_of }
 
 with test_tabs
@@ -90,4 +90,20 @@ test "the largest room fits a phone, and a small laptop" {
   expect not tab.overflows_horizontally(css("html"))
   controls = tab.bounding_box(css(".controls"))
   expect controls.y + controls.height <= F64(height)
+}
+
+fn middle_x(tab: BrowserTab, selector: Str) -> F64 {
+  box = tab.bounding_box(css(selector))
+  box.x + box.width / 2.0
+}
+
+test "noses and beams point the way that a guest faces" {
+  tab = open_tab("/")
+  maureen = middle_x(tab, "[data-square=B2] rect")
+  expect middle_x(tab, "[data-person=maureen] .nose") < maureen
+  expect middle_x(tab, "[data-beam='0']") < maureen
+
+  priya = middle_x(tab, "[data-square=D3] rect")
+  expect middle_x(tab, "[data-person=priya] .nose") > priya
+  expect middle_x(tab, "[data-beam='2']") > priya
 }

@@ -52,7 +52,7 @@ view Profile(person: Person, mood: Mood) {
     </g>
   }
   if person.extra == :moustache { <Coil d="M10 12q8-5 17-2" width={5.5} color={hair}/> }
-  <Ball x={28} y={3} rx={11} ry={6} color={skin}/>
+  <g class="nose"><Ball x={28} y={3} rx={11} ry={6} color={skin}/></g>
 }
 
 view Nape(style: Hair) {

@@ -37,7 +37,11 @@ pub view Scene(frame: Frame, paint: Literal) {
 view Sightlines(party: Party) {
   <svg width={layout.floor_width(party.room)} height={layout.floor_depth(party.room)}>
     for i, guest in party.guests key i {
-      <g transform={layout.stand_on(guest.at)} opacity={if guest.is_pink { 0.35 } else { 1.0 }}>
+      <g
+        data-beam={i}
+        transform={layout.stand_on(guest.at)}
+        opacity={if guest.is_pink { 0.35 } else { 1.0 }}
+      >
         <marks.Gaze facing={guest.facing}/>
       </g>
     }

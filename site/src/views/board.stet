@@ -57,6 +57,8 @@ view Target(party: Party, square: Square) {
       <circle cy="-68" r="28" transform={layout.stand_on(square)}/>
       <ellipse
         class="landing"
+        visibility={if not session.is_settled { "hidden" }}
+        cy="-28"
         rx="28"
         ry="12"
         transform={layout.stand_on(party.landing(party.guests[i]))}

@@ -30,3 +30,24 @@ pub spec fn is_seen(party: Party, you: Square, direction: Direction, guest: Gues
 pub spec fn has_someone_behind(party: Party, guest: Guest) -> Bool {
   any other in party.guests { distance(guest.at, guest.facing, other.at) < 0 }
 }
+
+// Whether the next square this way is inside the walls, with no furniture or guest on it.
+pub spec fn has_room(party: Party, from: Square, direction: Direction) -> Bool {
+  (x, y) = match direction {
+    :north => (from.x, from.y - 1)
+    :east => (from.x + 1, from.y)
+    :south => (from.x, from.y + 1)
+    :west => (from.x - 1, from.y)
+  }
+
+  0 <= x < party.room.width
+    and 0 <= y < party.room.height
+    and every piece in party.room.furniture { distance(from, direction, piece.at) != 1 }
+    and every guest in party.guests { distance(from, direction, guest.at) != 1 }
+}
+
+// Whether `way` is on the hand that this guest favors.
+pub spec fn favors(guest: Guest, way: Direction) -> Bool {
+  clockwise = if guest.favors == :right { (guest.facing, way) } else { (way, guest.facing) }
+  clockwise is (:north, :east) | (:east, :south) | (:south, :west) | (:west, :north)
+}

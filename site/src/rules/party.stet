@@ -35,6 +35,15 @@ fn stand_apart(guests: [Guest]) -> Bool {
 
 // This is none unless everyone has a square of floor to themselves.
 pub fn Party.of(room: Room, you: Square, guests: List<Guest>) -> Party? {
+  claim (result is not none)
+    == (room.is_floor(you)
+      and stand_apart(guests)
+      and every guest in guests { room.is_floor(guest.at) and guest.at != you })
+
+  claim if result is some(party) {
+    party.room == room and party.you == you and party.guests == guests and party.status == :mingling
+  }
+
   if not room.is_floor(you) or not stand_apart(guests) { return none }
   if guests.any(guest => not room.is_floor(guest.at) or guest.at == you) { return none }
   Party { room: copy room, you, guests, status: :mingling }
@@ -61,6 +70,16 @@ pub fn Party.play(edit self, move: Move) -> Bool {
   claim if old @status != :mingling { not result }
   claim @room == old @room and @guests.size == old @guests.size
 
+  // A wave is always made, and on the spot. A step takes you one square, if that square is free.
+  claim if old @status == :mingling {
+    match move {
+      :wave(_) => result and @you == old @you
+      :step(direction) if brief.has_room(old self, old @you, direction) =>
+        result and brief.distance(old @you, direction, @you) == 1
+      :step(_) => result == (@status == :gone) and @you == old @you
+    }
+  }
+
   // Whoever is fooled turns pink and lands where they were going to. Nobody else changes at all.
   spec outcome = match move {
     :wave(direction) if old @status == :mingling => (old self).reaction(old @you, direction)
@@ -84,7 +103,7 @@ pub fn Party.play(edit self, move: Move) -> Bool {
   claim if old @status == :mingling {
     (@status == :gone)
       == (move == :step(:north)
-        and old @you == @room.doormat()
+        and old @you == Square { x: @room.door, y: 0 }
         and every guest in @guests { guest.is_pink })
   }
 
@@ -168,6 +187,13 @@ pub fn Party.shuffle(self, guest: Guest) -> Direction? {
   claim result != guest.facing and result != guest.facing.opposite()
   claim (result is none)
     == every hand: Hand { not @is_vacant(guest.at.next(guest.facing.turned(hand))) }
+
+  // They take the side that they favor whenever it's free, and never a side that isn't.
+  claim every way: Direction {
+    if brief.favors(guest, way) and brief.has_room(self, guest.at, way) { result == way }
+  }
+
+  claim if result is some(way) { brief.has_room(self, guest.at, way) }
 
   favored = guest.facing.turned(guest.favors)
   if @is_vacant(guest.at.next(favored)) { return favored }

@@ -1,7 +1,7 @@
 // The words of SPEC.md, as definitions for the prover. They measure lines by arithmetic, where the
 // game compares rows and columns, so that one slip can't change both.
 import ./grid { Direction, Square }
-import ./party { Guest, Party }
+import ./party { Guest, Move, Party }
 
 // How many squares ahead `to` is. That's negative if it's behind, and 0 if it's off the line.
 pub spec fn distance(from: Square, direction: Direction, to: Square) -> Int {
@@ -31,6 +31,13 @@ pub spec fn has_someone_behind(party: Party, guest: Guest) -> Bool {
   any other in party.guests { distance(guest.at, guest.facing, other.at) < 0 }
 }
 
+// Whether this guest falls for a wave in this direction, from where you stand.
+pub spec fn is_fooled(party: Party, direction: Direction, guest: Guest) -> Bool {
+  faces(guest, party.you)
+    and is_seen(party, party.you, direction, guest)
+    and has_someone_behind(party, guest)
+}
+
 // Whether the next square this way is inside the walls, with no furniture or guest on it.
 pub spec fn has_room(party: Party, from: Square, direction: Direction) -> Bool {
   (x, y) = match direction {
@@ -50,4 +57,35 @@ pub spec fn has_room(party: Party, from: Square, direction: Direction) -> Bool {
 pub spec fn favors(guest: Guest, way: Direction) -> Bool {
   clockwise = if guest.favors == :right { (guest.facing, way) } else { (way, guest.facing) }
   clockwise is (:north, :east) | (:east, :south) | (:south, :west) | (:west, :north)
+}
+
+// Every wave takes a turn, and so does a step that gets you somewhere, until the game is over.
+pub spec fn takes_turn(party: Party, move: Move) -> Bool {
+  party.status == :mingling and match move {
+    :wave(_) => true
+    :step(direction) =>
+      has_room(party, party.you, direction) or party.after_one(move).status == :gone
+  }
+}
+
+pub spec fn fools_again(party: Party, move: Move) -> Bool {
+  :wave(direction) = move else return false
+  party.status == :mingling
+    and any guest in party.guests { guest.is_pink and is_fooled(party, direction, guest) }
+}
+
+// The party after each of these moves has been tried, in order.
+pub spec fn played(start: Party, moves: [Move]) -> Party {
+  last = moves.last() else return start
+  played(start, moves[..moves.size - 1]).after_one(last)
+}
+
+// How many of these moves take a turn.
+pub spec fn turns(start: Party, moves: [Move]) -> Int {
+  range_list(0, moves.size).count(n => takes_turn(played(start, moves[..n]), moves[n]))
+}
+
+// How many of these moves fool someone who's pink already.
+pub spec fn repeats(start: Party, moves: [Move]) -> Int {
+  range_list(0, moves.size).count(n => fools_again(played(start, moves[..n]), moves[n]))
 }

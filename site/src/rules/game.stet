@@ -1,5 +1,6 @@
 // One visit to a room, with its score and its undo history.
 import extra/undo
+import ./brief
 import ./grid { Direction }
 import ./party { Move, Party }
 import ./puzzle { Puzzle }
@@ -9,6 +10,15 @@ import ./puzzle { Puzzle }
 pub data Position { party: Party, heading: Direction = :south, turns: Int = 0, repeats: Int = 0 }
 
 fn Position.play(edit self, move: Move) {
+  claim @party == (old @party).after_one(move)
+  claim if brief.takes_turn(old @party, move) {
+    @turns == old @turns + 1 and (move == :step(@heading) or move == :wave(@heading))
+  } else {
+    self == old self
+  }
+
+  claim @repeats == old @repeats + if brief.fools_again(old @party, move) { 1 } else { 0 }
+
   is_repeat = move is :wave(direction)
     and @party.reaction(@party.you, direction) is :fooled(i)
     and @party.guests[i].is_pink
@@ -39,8 +49,21 @@ pub fn Game.new(puzzle: Puzzle) -> Game {
 // Plays the moves as one thing to undo, so that a walk across the room is taken back all at once.
 // Returns false if none of them could be made.
 pub fn Game.play(edit self, moves: [Move]) -> Bool {
+  claim @now.party == (old @now.party).after(moves)
+  claim @now.turns == old @now.turns + brief.turns(old @now.party, moves)
+  claim @now.repeats == old @now.repeats + brief.repeats(old @now.party, moves)
+  claim result == (brief.turns(old @now.party, moves) > 0)
+
   var next = copy @now
-  for move in moves { next.play(move) }
+  for n, move in moves {
+    invariant next.party == brief.played(@now.party, moves[..n])
+    invariant next.turns == @now.turns + brief.turns(@now.party, moves[..n])
+    invariant next.repeats == @now.repeats + brief.repeats(@now.party, moves[..n])
+    invariant next.turns > @now.turns or next == @now
+
+    next.play(move)
+  }
+
   @go_to(next)
 }
 

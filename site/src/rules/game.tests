@@ -30,3 +30,10 @@ test "fooling a pink guest counts as a repeat" {
   _ = visit.play([:wave(:east)])
   expect visit.now.repeats == 1
 }
+
+test "a run of moves carries on past a bump, and stops counting once you're finished" {
+  var visit = game("you <v <^*\n. . .")
+  expect visit.play([:step(:west), :wave(:east), :step(:east), :wave(:east), :step(:west)])
+  expect visit.now.party.status == :cornered(1)
+  expect (visit.now.turns, visit.now.repeats, visit.now.heading) == (3, 0, Direction.east)
+}

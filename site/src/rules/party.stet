@@ -118,8 +118,22 @@ pub fn Party.play(edit self, move: Move) -> Bool {
 }
 
 pub fn Party.after(self, moves: [Move]) -> Party {
+  claim result == brief.played(self, moves)
+
   var party = copy self
-  for move in moves { _ = party.play(move) }
+  for n, move in moves {
+    invariant party == brief.played(self, moves[..n])
+
+    _ = party.play(move)
+  }
+
+  party
+}
+
+// This is how a claim speaks of `play`, since it can't call a method that edits.
+pub fn Party.after_one(self, move: Move) -> Party {
+  var party = copy self
+  _ = party.play(move)
   party
 }
 

@@ -27,16 +27,15 @@ These are proved, for every call that returns:
 - A fooled guest turns pink and moves one square sideways, in the direction that `Party.shuffle` gave beforehand. They stay put only if both sides are blocked. Where you stand makes no difference to that direction, and no other guest changes.
 - Nobody ever shares a square, or stands on furniture or outside the room.
 - You leave exactly when you step up from the doormat with everyone pink.
-- Undo straight after a move puts back the whole position, including the count of turns.
+- After any run of moves and fresh starts, undoing each puts back the whole game, including the score.
 
 **That a room can be solved is checked each time one is made.** The page only plays a `Puzzle`, and it's proved that there's no way to make one without a solution that gets you out, with one wave for each witness. A test solves all twelve rooms. If a seed's drafts all failed it would get a small spare room, though no seed that we've tried does.
 
 These are only tested:
 
 - That the picture shows the position, and that the arrows on it are right. One test plays all twelve rooms through the page, and checks each shuffle against the arrow that was drawn.
-- Stepping, and which side a guest favors, against a slow model of the rules.
 - That the generator finishes, and gives the same room for the same seed.
-- Long runs of undo, starting over, walking by a click, hints, stars and saved results.
+- Walking by a click, hints, stars and saved results.
 
 The tests run the code that makes the sound, but can't hear it.
 
@@ -50,4 +49,4 @@ The tests run the code that makes the sound, but can't hear it.
 | views/ | The board, the buttons and the dialogs |
 | session.stet | The game in play. A move takes effect at once, and the picture catches up |
 
-It uses Stet's look, icons, dialog, shortcuts and undo. It leaves out toasts, since the commentary has to stay under the room until the next move, and tooltips, since a finger can't hover and the buttons say what they do.
+It uses Stet's look, icons, dialog and shortcuts. Undo keeps a plain list, since extra/undo hides its steps from claims and forgets the oldest. It leaves out toasts, since the commentary has to stay under the room until the next move, and tooltips, since a finger can't hover and the buttons say what they do.

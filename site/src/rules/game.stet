@@ -1,5 +1,4 @@
 // One visit to a room, with its score and its undo history.
-import extra/undo
 import ./brief
 import ./grid { Direction }
 import ./party { Move, Party }
@@ -31,19 +30,22 @@ fn Position.play(edit self, move: Move) {
   if is_repeat { @repeats += 1 }
 }
 
-pub type Game {
-  pub readonly puzzle: Puzzle,
-  pub readonly now: Position,
-  history: undo.History<Position>,
+// `history` has the positions that undo goes back through, oldest first.
+pub type Game { pub readonly puzzle: Puzzle, pub readonly now: Position, history: List<Position> }
+  // However badly it's gone, enough undoing gets you back to the start, which can be solved.
+  claim (@history.first() else @now) == opening(@puzzle)
+  claim every method { @puzzle == old @puzzle }
+
+fn opening(puzzle: Puzzle) -> Position {
+  claim result.party == puzzle.start and result.turns == 0 and result.repeats == 0
+
+  Position { party: puzzle.start }
 }
-  claim @history.max_steps > 0
 
 pub fn Game.new(puzzle: Puzzle) -> Game {
-  Game {
-    puzzle,
-    now: Position { party: puzzle.start },
-    history: undo.History<Position>.new(max_steps: 1_000_000),
-  }
+  claim result.puzzle == puzzle and result.history.is_empty()
+
+  Game { puzzle, now: opening(puzzle), history: [] }
 }
 
 // Plays the moves as one thing to undo, so that a walk across the room is taken back all at once.
@@ -53,6 +55,7 @@ pub fn Game.play(edit self, moves: [Move]) -> Bool {
   claim @now.turns == old @now.turns + brief.turns(old @now.party, moves)
   claim @now.repeats == old @now.repeats + brief.repeats(old @now.party, moves)
   claim result == (brief.turns(old @now.party, moves) > 0)
+  claim if result { @history == old @history + [old @now] } else { identical(self, old self) }
 
   var next = copy @now
   for n, move in moves {
@@ -68,22 +71,66 @@ pub fn Game.play(edit self, moves: [Move]) -> Bool {
 }
 
 // Starting over can be undone too. Returns false if you were at the start already.
-pub fn Game.restart(edit self) -> Bool { @go_to(Position { party: @puzzle.start }) }
+pub fn Game.restart(edit self) -> Bool {
+  claim @now == opening(@puzzle) and result == (@now != old @now)
+  claim if result { @history == old @history + [old @now] } else { identical(self, old self) }
+
+  @go_to(opening(@puzzle))
+}
 
 fn Game.go_to(edit self, take next: Position) -> Bool {
   if next == @now { return false }
-  @history.record(replace(edit @now, next))
+  @history.push(replace(edit @now, next))
   true
 }
 
-pub fn Game.can_undo(self) -> Bool { @history.can_undo() }
-pub fn Game.undo(edit self) -> Bool { @history.undo(edit @now) }
+pub fn Game.can_undo(self) -> Bool {
+  claim result == (@history.size > 0)
 
-// A claim can't call a method that edits, so this function exists only to be proved.
-pub fn undo_takes_back(take game: Game, moves: [Move]) -> Bool {
+  not @history.is_empty()
+}
+
+pub fn Game.undo(edit self) -> Bool {
+  claim result == old @can_undo()
+  claim if result { @history + [@now] == old @history } else { identical(self, old self) }
+
+  @now = @history.pop() else return false
+  true
+}
+
+pub type Change = play(List<Move>) | restart
+
+// After any run of moves and fresh starts, one undo for each that did something puts back the whole
+// game. A claim can't call a method that edits, so this function exists only to be proved.
+pub fn undo_takes_back(before: Game, changes: [Change]) -> Bool {
   claim result
 
-  before = copy game.now
-  if game.play(moves) and not game.undo() { return false }
-  game.now == before
+  var game = copy before, made = 0
+  for change in changes {
+    invariant is_ahead(game, before, made)
+
+    has_changed = match change {
+      :play(moves) => game.play(moves)
+      :restart => game.restart()
+    }
+
+    if has_changed { made += 1 }
+  }
+
+  for undone in 0..made {
+    invariant is_ahead(game, before, made - undone)
+
+    if not game.undo() { return false }
+  }
+
+  game == before
+}
+
+spec fn is_ahead(game: Game, earlier: Game, steps: Int) -> Bool {
+  depth = earlier.history.size
+  steps >= 0
+    and game.puzzle == earlier.puzzle
+    and game.history.size == depth + steps
+    and game.history[..depth] == earlier.history
+    and (game.history.get(depth) else game.now) == earlier.now
 }

@@ -1,5 +1,6 @@
 // Makes a room from a seed. It starts where the game ends, with everyone pink, and takes their
 // shuffles back one at a time. It drafts several rooms in that way, and keeps the hardest.
+// Seeds are shared as links, so a seed has to go on making the same room.
 import fnv
 import random
 import ./grid { Direction, Hand, Square }

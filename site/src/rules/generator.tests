@@ -20,3 +20,70 @@ test "a seed always makes the same room, and another seed makes another" {
   expect generate("trifle", :lively) == generate("trifle", :lively)
   expect generate("trifle", :lively) != generate("quiche", :lively)
 }
+
+// Writes a party as plan.stet reads one, with each guest's place in the list, which gives them
+// their face. The door is above the first row.
+fn floor_plan(party: Party) -> Text {
+  room = party.room
+  wall: List<Text> = List.filled_by(room.width, x => if x == room.door { "door" } else { "-" })
+  words = wall + room.squares().map(at => word(party, at))
+  words.map(it => it.pad_end(6)).chunks(room.width).map(row => "{row.join("").trim()}").join("\n")
+}
+
+fn word(party: Party, at: Square) -> Text {
+  if at == party.you { return "you" }
+  if party.room.furniture.first_where(it => it.at == at) is some(piece) { return piece.kind.name }
+  i = party.guest_at(at) else return "."
+  guest = party.guests[i]
+  "{symbol(guest.facing)}{symbol(guest.facing.turned(guest.favors))}{i}"
+}
+
+table symbol(direction: Direction) -> Str {
+  :north => "^"
+  :east  => ">"
+  :south => "v"
+  :west  => "<"
+}
+
+fn fingerprint(crowd: Crowd) -> u64 {
+  seeds = List.filled_by(20, n => "damp flan {n * 47}") + ["2027-01-08", "x".repeat(40), "crème 🍸"]
+  fnv.hash_64(seeds.map(seed => floor_plan(generate(seed, crowd).start)).join("\n\n"))
+}
+
+// People have links to these rooms, which were recorded from the first version of the page. If one
+// of the next two tests fails, those links now lead elsewhere, so mend the code and not the test.
+// The solver counts too, since its `luck` chooses among the drafts.
+test "a seed makes the room that it always has" {
+  expect floor_plan(generate("trifle", :cosy).start) == """
+    -     -     -     door  -
+    .     .     you   .     .
+    .     .     ^>0   ^>3   .
+    .     .     <^2   v>1   .
+    music plant .     .     .
+    """
+
+  expect floor_plan(generate("trifle", :lively).start) == """
+    door  -     -     -     -     -
+    .     .     .     .     .     .
+    .     .     ^>5   >^2   cake  you
+    .     lamp  .     ^<3   cat   .
+    .     <v4   <v0   v>1   .     .
+    .     .     .     .     .     books
+    """
+
+  expect floor_plan(generate("trifle", :heaving).start) == """
+    door  -     -     -     -     -     -
+    .     .     .     .     .     punch .
+    ^>0   >v3   .     >^6   >^7   .     .
+    v>4   .     cat   .     >v5   music .
+    .     v<1   >v2   .     .     lamp  you
+    .     .     .     .     .     .     cake
+    """
+}
+
+test "so do 23 other seeds, in each size" {
+  set_time_limit(120s)
+  expect fingerprint(:cosy) == 12871087299423956349
+  expect fingerprint(:lively) == 594655103323314053
+  expect fingerprint(:heaving) == 1371769327512710209
+}

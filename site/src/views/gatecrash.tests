@@ -1,8 +1,41 @@
-import test_tabs { css, open_tab }
+import test_tabs { BrowserTab, css, open_tab }
 import ../helpers { arrows, open_quietly, play }
 import ../rules/generator
+import ../rules/room { Room }
 
 with test_tabs
+
+// What a screen reader says of each square that isn't bare floor.
+fn occupants(tab: BrowserTab, crowd: Crowd) -> List<Text> {
+  room = Room { width: crowd.width, height: crowd.height, door: 0, furniture: [] }
+  labels = room.squares().map(at => tab.name_of(css("[data-square={at.label()}]")))
+  labels.filter(label => not label.ends_with(": floor"))
+}
+
+// As in generator.tests, this room was recorded from the first version of the page. Here the
+// JavaScript makes it, and not native code.
+test "a link that's been shared leads to the room that it always has" {
+  tab = open_tab(
+    each(
+      "/?seed=cr%C3%A8me%20br%C3%BBl%C3%A9e%20%F0%9F%8D%B8&crowd=lively",
+      "/?room=3&seed=+CR%C3%88ME+Br%C3%BBl%C3%A9e+%F0%9F%8D%B8+",
+    )
+  )
+  expect occupants(tab, :lively) == [
+    "A1: doormat",
+    "B2: Keith, faces left, shuffles up",
+    "C2: Gwen, faces up, shuffles nowhere",
+    "D2: The Vicar, faces right, shuffles up",
+    "F2: low cat",
+    "B3: Femi, faces up, shuffles right",
+    "B4: Bernie, faces down, shuffles left",
+    "C4: Oona, faces right, shuffles up",
+    "E4: tall bookcase",
+    "F4: tall lamp",
+    "C5: you",
+    "F5: low cake",
+  ]
+}
 
 test "a seed's room can be played out, and leads on to another" {
   tab = open_quietly("/?seed=trifle&crowd=cosy")
@@ -20,6 +53,7 @@ test "the address leads a friend to the same room, whatever is in the seed" {
   friend = open_tab(tab.address(), browser: "phone")
   expect friend.texts(css("hgroup h2")) == ["“gin & tonic #1 + 50% 🍸”"]
   expect arrows(friend).size == 8 and arrows(friend) == arrows(tab)
+  expect occupants(friend, :heaving) == occupants(tab, :heaving)
 }
 
 test "a blank seed is refused, and keys in the dialog don't reach the game" {

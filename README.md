@@ -4,10 +4,10 @@ You waved back at someone who meant the person behind you. This is a puzzle, in 
 
 Click the floor to walk, a guest to wave, and the door to leave. Or step with the arrow keys, and wave with WASD or with Shift and an arrow. Z undoes, R starts over and H gives a hint. **Gatecrash** makes a room from a seed, and the page's address then leads a friend to the same one. The browser remembers your options and your best result in each of the twelve rooms. A reload starts the room again.
 
-    stet run --watch    # serves it at http://127.0.0.1:8080
-    stet test           # needs Node 22.15 or later, and Chromium
+    stet run --watch       # serves it at http://127.0.0.1:8080
+    stet test --scripts    # needs Node 22.15 or later, and Chromium
     stet prove
-    stet release        # writes the site to site/dist
+    stet release           # writes the site to site/dist
 
 It's HTML and SVG, written in Stet. Stet's pages are experimental, and this one has only been tried in Chromium.
 

@@ -17,13 +17,15 @@ pub fn press_each(tab: BrowserTab, keys: Str) {
   }
 }
 
-pub fn play(tab: BrowserTab, moves: [Move]) {
-  for move in moves {
-    press_each(tab, match move {
-      :step(direction) => "{direction.word}"
-      :wave(direction) => "shift+{direction.word}"
-    })
+pub fn key_for(move: Move) -> Text {
+  match move {
+    :step(direction) => "{direction.word}"
+    :wave(direction) => "shift+{direction.word}"
   }
+}
+
+pub fn play(tab: BrowserTab, moves: [Move]) {
+  for move in moves { press_each(tab, key_for(move)) }
 }
 
 // Takes squares such as "B4 B3".

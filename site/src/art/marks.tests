@@ -156,3 +156,17 @@ test "the marks can be seen in the gloom of a pause, and once everyone is pink" 
   wait(10s)
   expect marks_in_sight(tab, :laptop, "pink") == marks_due(last_room.start.after(moves))
 }
+
+test "no mark is under a hint's ring, or under the ring that shows where a guest will land" {
+  browser_only()
+  set_time_limit(120s)
+
+  // Clive shuffles in behind Desmond, whom the hint then rings. Tariq is wedged in on D2.
+  moves: List<party.Move> = [:step(:east), :wave(:north), :step(:west)]
+  tab = open_last_room(:laptop)
+  play(tab, moves)
+  tab.press("h")
+  tab.hover("D2: Tariq, faces up, shuffles nowhere")
+  expect tab.is_visible(css(".pointer"))
+  expect marks_in_sight(tab, :laptop, "rings") == marks_due(last_room.start.after(moves))
+}

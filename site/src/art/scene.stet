@@ -9,7 +9,8 @@ import ./marks
 import ./scenery
 import ./staging { Actor }
 
-pub view Scene(frame: Frame, paint: Literal) {
+// The children go over the guests, and under their arrows, which nothing may cover.
+pub view Scene(frame: Frame, paint: Literal, children: view()) {
   live room = frame.party.room
   party = frame.party
 
@@ -23,6 +24,7 @@ pub view Scene(frame: Frame, paint: Literal) {
     </g>
     if party.status == :mingling { <Sightlines party={party}/> }
     <Occupants frame={frame}/>
+    children()
     for i, guest in party.guests key i {
       if party.status != :mingling { continue }
       <g class="marks" data-guest={i} transform={layout.stand_on(guest.at)}>

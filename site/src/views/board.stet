@@ -11,11 +11,14 @@ pub view Board() {
   party = session.frame.party
 
   <svg class="board" viewBox={layout.view_box(party.room)} role="group" aria-label="The room">
-    <g aria-hidden="true"><Scene frame={session.frame} paint={session.venue.paint}/></g>
-    if session.hint is some(:fool(guest, from)) {
-      <marks.Pointer at={party.guests[guest].at}/>
-      <marks.Footprints at={from} is_covered={from == party.you}/>
-    }
+    <g aria-hidden="true">
+      <Scene frame={session.frame} paint={session.venue.paint}>
+        if session.hint is some(:fool(guest, from)) {
+          <marks.Pointer at={party.guests[guest].at}/>
+          <marks.Footprints at={from} is_covered={from == party.you}/>
+        }
+      </Scene>
+    </g>
     if party.status == :mingling {
       <g
         class="target"
@@ -57,7 +60,7 @@ view Target(party: Party, square: Square) {
       <circle cy="-68" r="28" transform={layout.stand_on(square)}/>
       <ellipse
         class="landing"
-        visibility={if not session.is_settled { "hidden" }}
+        visibility={if not session.is_settled or party.shuffle(party.guests[i]) is none { "hidden" }}
         cy="-28"
         rx="28"
         ry="12"

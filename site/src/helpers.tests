@@ -38,7 +38,11 @@ pub fn click_each(tab: BrowserTab, squares: Str) {
 
 // The column and row that someone is drawn on, counting from 0.
 pub fn square_of(tab: BrowserTab, person: Str) -> (Int, Int)? {
-  transform = try tab.attribute(css("[data-person={person}]"), "transform")
+  square_under(tab, "[data-person={person}]")
+}
+
+pub fn square_under(tab: BrowserTab, selector: Str) -> (Int, Int)? {
+  transform = try tab.attribute(css(selector), "transform")
   (x, y) = (try (try transform.strip_prefix("translate(")).strip_suffix(")")).cut(' ')
   ((try x.to_int()) / 100, (try (try y).to_int()) / 94)
 }
@@ -48,10 +52,24 @@ pub fn is_pink(tab: BrowserTab, person: Str) -> Bool {
 }
 
 pub fn arrows(tab: BrowserTab) -> List<Text> {
-  List.filled_by(
-    tab.count(css(".marks")),
-    i => tab.attribute(css("[data-guest='{i}'] .shuffle"), "data-way") else "missing",
-  )
+  List.filled_by(tab.count(css(".marks")), i => way_of(tab, "[data-guest='{i}'] .shuffle"))
+}
+
+// The way that a mark is turned, which its label has to agree with. An arrow is drawn pointing up
+// and then turned clockwise, as art/marks.tests confirms from screenshots.
+pub fn way_of(tab: BrowserTab, mark: Str) -> Text {
+  transform = tab.attribute(css(mark), "transform") else return "missing"
+  way = match transform.cut_text("rotate(").1 else "" {
+    "0)" => "north"
+    "90)" => "east"
+    "180)" => "south"
+    "270)" => "west"
+    "" => "nowhere"
+    else => "askew"
+  }
+
+  expect tab.attribute(css(mark), "data-way") == way
+  way
 }
 
 pub fn remark(tab: BrowserTab) -> Text { tab.texts(css(".remark")).join("") }

@@ -60,7 +60,9 @@ view Target(party: Party, square: Square) {
       <circle cy="-68" r="28" transform={layout.stand_on(square)}/>
       <ellipse
         class="landing"
-        visibility={if not session.is_settled or party.shuffle(party.guests[i]) is none { "hidden" }}
+        visibility={
+          if not session.is_settled or party.shuffle(party.guests[i]) is none { "hidden" }
+        }
         cy="-28"
         rx="28"
         ry="12"

@@ -1,0 +1,133 @@
+// Plays the page at random beside a plain list of positions, and reads the picture back each time.
+import random
+import test_tabs { BrowserTab, css }
+import ./helpers {
+  arrows, click_each, is_pink, open_quietly, press_each, square_of, square_under, way_of,
+}
+import ./story/cast
+
+with test_tabs
+
+data Visited { party: Party, heading: Direction = :south, turns: Int = 0 }
+
+fn check_picture(tab: BrowserTab, party: Party) {
+  expect square_of(tab, "you") == (party.you.x, party.you.y)
+  expect tab.is_visible(css(".ending")) == (party.status != :mingling)
+  if party.status != :mingling { return }
+
+  expect arrows(tab) == party.guests.map(guest => "{party.shuffle(guest)?.name else "nowhere"}")
+  for i, guest in party.guests {
+    who = cast.guest(party.room, i).name
+    expect square_of(tab, who) == (guest.at.x, guest.at.y) and is_pink(tab, who) == guest.is_pink
+    expect tab.attribute(css("[data-person={who}] .figure"), "data-gaze") == guest.facing.name
+    expect square_under(tab, "[data-guest='{i}']") == (guest.at.x, guest.at.y)
+
+    favored = guest.facing.turned(guest.favors)
+    dotted = "[data-guest='{i}'] .blocked"
+    if party.guest_at(guest.at.next(favored)) is none {
+      expect tab.count(css(dotted)) == 0
+    } else {
+      expect way_of(tab, dotted) == favored.name
+    }
+  }
+}
+
+// Each guest who could be fooled next, pink or not, with a square to do it from.
+fn chances(party: Party) -> List<(Int, Square)> {
+  var found = List<(Int, Square)>()
+  for from in Reach(party).squares() {
+    for direction in Direction.all {
+      if party.reaction(from, direction) is :fooled(i) { found.push((i, from)) }
+    }
+  }
+
+  found
+}
+
+// `visited` has every position that undo goes back through, and then the present one.
+type Player { tab: BrowserTab, visited: List<Visited>, pink_shuffles: Int = 0 }
+
+fn Player.now(self) -> Visited { @visited[@visited.size - 1] }
+
+fn Player.note(edit self, moves: [Move]) {
+  var now = @now()
+  for move in moves {
+    if now.party.play(move) and move is :step(way) | :wave(way) {
+      (now.heading, now.turns) = (way, now.turns + 1)
+    }
+  }
+
+  if now != @now() { @visited.push(now) }
+}
+
+fn Player.fool(edit self, index: Int, from: Square) {
+  party = @now().party
+  guest = party.guests[index]
+  click_each(@tab, from.label())
+  @note(Reach(party).steps_to(from) else panic("it's out of reach"))
+
+  way = Direction.from_name(way_of(@tab, "[data-guest='{index}'] .shuffle"))
+  click_each(@tab, guest.at.label())
+  @note([:wave(guest.facing.opposite())])
+  expect square_of(@tab, cast.guest(party.room, index).name)
+    == (guest.at.x + (way?.dx else 0), guest.at.y + (way?.dy else 0))
+  if guest.is_pink and way is not none { @pink_shuffles += 1 }
+}
+
+fn Player.act(edit self, edit rng: random.Rng) {
+  party = @now().party
+  direction = Direction.all[rng.below(4)]
+  match rng.below(16) {
+    0 => {
+      press_each(@tab, "r")
+      if @now().turns > 0 { @visited.push(@visited[0]) }
+    }
+    1 | 2 => {
+      press_each(@tab, direction.word)
+      @note([:step(direction)])
+    }
+    3 | 4 => {
+      press_each(@tab, wave_key(direction))
+      @note([:wave(direction)])
+    }
+    5..=12 if party.status == :mingling and rng.choice(chances(party)) is some((guest, from)) =>
+      @fool(guest, from)
+    else => {
+      press_each(@tab, "z")
+      if @visited.size > 1 { _ = @visited.pop() }
+    }
+  }
+}
+
+table wave_key(direction: Direction) -> Str {
+  :north => "w"
+  :west  => "a"
+  :south => "s"
+  :east  => "d"
+}
+
+test "whatever you do, the picture shows the position, and even a pink guest follows their arrow" {
+  set_time_limit(300s)
+  (chosen, seed) = each(
+    (Invitation.room(5), 1),
+    (Invitation.room(9), 2),
+    (Invitation.gatecrash("trifle", :lively), 3),
+  )
+  var rng = random.new(seed)
+  var player = Player {
+    tab: open_quietly("/{chosen.address()}"),
+    visited: [Visited { party: chosen.venue().puzzle.start }],
+  }
+
+  for _ in 0..40 {
+    player.act(edit rng)
+    now = player.now()
+    check_picture(player.tab, now.party)
+    expect player.tab.attribute(css("[data-person=you] .figure"), "data-facing") == now.heading.name
+    expect player.tab.texts(css(".turns")) == [now.turns.with_noun("turn", "turns")]
+    expect player.tab.is_disabled("Undo") == (player.visited.size == 1)
+  }
+
+  // Otherwise this game has missed the case in the title.
+  expect player.pink_shuffles > 0
+}

@@ -18,6 +18,7 @@ It's HTML and SVG, written in Stet. Stet's pages are experimental, and this one 
 - **What if there's no room to shuffle?** Each guest favors one side, and takes the other if that's blocked. If both are, they blush on the spot, and a cross says so beforehand.
 - **What blocks a line?** Guests and tall furniture block your view. Nothing stops someone farther along from counting as behind.
 - **Do they stay turned round?** No, it's only a glance.
+- **Can you wave at someone else during the pause?** Yes, unless the shuffle that's still to be shown turns their arrow. Then the wave only ends the pause, so that you see the new arrow first.
 
 ## The rules, and how they're kept
 

@@ -61,7 +61,17 @@ pub fn step(direction: Direction) { play([:step(direction)]) }
 pub fn wave(direction: Direction) {
   // A double click would otherwise wave at the person behind, and that's usually the end of you.
   is_still_waving = @frame.beat is :wave | :reply(_, _) and @frame.heading == direction
-  if not is_still_waving { play([:wave(direction)]) }
+  if is_still_waving { return }
+
+  // A shuffle that hasn't been shown yet may have turned this guest's arrow.
+  party = @game.now.party
+  if party.reaction(party.you, direction) is :fooled(i)
+      and party.shuffle(party.guests[i]) != @frame.party.shuffle(@frame.party.guests[i]) {
+    @remark = "{narrator.name(party, i)}'s arrow has changed. Wave again if you mean it."
+    settle()
+  } else {
+    play([:wave(direction)])
+  }
 }
 
 // A click on a guest waves at them, and a click on the floor walks there. It goes by the picture,

@@ -1,6 +1,6 @@
 // Plays the page at random beside a plain list of positions, and reads the picture back each time.
 import random
-import test_tabs { BrowserTab, css }
+import test_tabs { BrowserTab, css, wait }
 import ./helpers {
   arrows, click_each, is_pink, open_quietly, press_each, square_of, square_under, way_of,
 }
@@ -130,4 +130,31 @@ test "whatever you do, the picture shows the position, and even a pink guest fol
 
   // Otherwise this game has missed the case in the title.
   expect player.pink_shuffles > 0
+}
+
+test "a wave during a pause is held back if the arrow that's showing is out of date" {
+  // You're on D4. Maureen is above you, and shuffles onto the square that Dot, on your right,
+  // wanted.
+  tab = open_quietly("/?seed=flan%2011&crowd=lively")
+  start = Invitation.gatecrash("flan 11", :lively).venue().puzzle.start
+  dot = start.watcher(:east) else panic("nobody is on your right")
+  tab.press("w")
+  wait(2s)
+  shown = arrows(tab)
+  press_each(tab, "d")
+  check_picture(tab, start.after([:wave(:north)]))
+  expect arrows(tab)[dot] != shown[dot]
+  expect helpers.remark(tab) == "Dot's arrow has changed. Wave again if you mean it."
+
+  press_each(tab, "d")
+  check_picture(tab, start.after([:wave(:north), :wave(:east)]))
+}
+
+test "a wave during a pause goes ahead if the arrow that's showing still holds" {
+  tab = open_quietly("/?seed=flan%2062&crowd=lively")
+  press_each(tab, "up")
+  tab.press("w")
+  wait(2s)
+  press_each(tab, "a")
+  expect tab.is_visible("4 witnesses to go") and tab.is_visible("3 turns")
 }

@@ -1,8 +1,10 @@
 // Plays generated parties beside a slow model, which looks along a line one square at a time.
 import random
 import ./grid { Direction, Hand, Square }
+import ./hint { Hint }
 import ./party { Guest, Move, Party, Status }
 import ./room { Furniture, Piece, Room }
+import ./walk { Reach }
 
 const width = 4
 const height = 3
@@ -51,8 +53,13 @@ fn Model.wave(edit self, direction: Direction) {
   @guests[nearest].is_pink = true
 }
 
-fn crowded_model(edit rng: random.Rng) -> Model {
-  squares = rng.sample(Room { width, height, door: 1, furniture: [] }.squares(), 8)
+fn Model.party(self) -> Party {
+  room = Room { width, height, door: 1, furniture: @furniture }
+  Party.of(room, @you, @guests) else panic("the squares are all different")
+}
+
+fn crowded_model(edit rng: random.Rng, guest_count: Int = 5) -> Model {
+  squares = rng.sample(Room { width, height, door: 1, furniture: [] }.squares(), 3 + guest_count)
   Model {
     you: squares[0],
     furniture: squares[1..3].map(at => Piece {
@@ -72,8 +79,7 @@ fn crowded_model(edit rng: random.Rng) -> Model {
 test "the rules agree with the model" (seed: u32) {
   var rng = random.new(seed)
   var model = crowded_model(edit rng)
-  room = Room { width, height, door: 1, furniture: model.furniture }
-  var party = Party.of(room, model.you, model.guests) else panic("the squares are all different")
+  var party = model.party()
   for _ in 0..60 {
     direction = Direction.all[rng.below(4)]
     is_wave = rng.chance(0.5)
@@ -84,4 +90,67 @@ test "the rules agree with the model" (seed: u32) {
 
     expect (party.you, party.guests, party.status) == (model.you, model.guests, model.status)
   }
+}
+
+fn Model.witnesses(self) -> Int { @guests.count(guest => not guest.is_pink) }
+
+// Everything that can come of this position with no wave wasted, and the fewest moves to each.
+fn Model.futures(self) -> List<(Model, Int)> {
+  var found: List<(Model, Int)> = [(copy self, 0)], done = 0
+  while done < found.size {
+    (model, moves) = copy found[done]
+    done += 1
+    for direction in Direction.all {
+      var stepped = copy model, waved = copy model
+      stepped.step(direction)
+      waved.wave(direction)
+      for next in [
+        stepped,
+        if waved.witnesses() < model.witnesses() { waved } else { copy model },
+      ] {
+        if not found.any(it => it.0 == next) { found.push((next, moves + 1)) }
+      }
+    }
+  }
+
+  found
+}
+
+fn Model.has_way_out(self) -> Bool { @futures().any(it => it.0.status == :gone) }
+
+test "a walk reaches every square that steps can, by the shortest way" (seed: u32) {
+  var rng = random.new(seed)
+  model = crowded_model(edit rng, guest_count: rng.below(4))
+  party = model.party()
+  walks = model.futures().filter(it => it.0.guests == model.guests)
+  for goal in party.room.squares() {
+    steps = Reach(party).steps_to(goal)
+    expect steps?.size == walks.first_where(it => it.0.you == goal).map(it => it.1)
+    if steps is some(moves) {
+      expect party.after(moves) == Model { ..model, you: goal }.party()
+    }
+  }
+}
+
+test "a hint gives up only if there's no way out, and otherwise leads toward one" {
+  set_time_limit(120s)
+  var rng = random.new(1), tricks = 0
+  for _ in 0..100_000 {
+    model = crowded_model(edit rng, guest_count: 3 + rng.below(3))
+    match Hint(model.party()) {
+      :dead_end => expect not model.has_way_out()
+      :leave => expect model.witnesses() == 0 and model.has_way_out()
+      :fool(guest, from) => {
+        var next = Model { ..model, you: from }
+        expect model.futures().any(it => it.0 == next)
+        next.wave(model.guests[guest].facing.opposite())
+        expect next.guests[guest].is_pink and not model.guests[guest].is_pink
+        expect next.has_way_out()
+        tricks += 1
+      }
+    }
+  }
+
+  // Few random rooms can be solved, which is why this takes so many.
+  expect tricks >= 500
 }

@@ -5,7 +5,7 @@ import ./solver
 pub type Puzzle { pub readonly start: Party, pub readonly solution: List<Move> }
   // The solution gets you out of the door, with one wave for each guest who isn't pink yet.
   claim @start.status == :mingling and @start.after(@solution).status == :gone
-  claim wave_count(@solution) == @start.witness_count()
+  claim @solution.count(move => move is :wave(_)) == @start.guests.count(guest => not guest.is_pink)
 
 // The solver isn't proved, so whatever it proposes is played through here.
 pub fn Puzzle.of(start: Party, solution: List<Move>) -> Puzzle? {
@@ -15,6 +15,8 @@ pub fn Puzzle.of(start: Party, solution: List<Move>) -> Puzzle? {
 }
 
 pub fn Puzzle.solved(start: Party) -> Puzzle? {
+  claim if result is some(puzzle) { puzzle.start == start }
+
   Puzzle.of(start, try solver.prospects(start).way_out)
 }
 

@@ -107,6 +107,8 @@ pub fn undo_takes_back(before: Game, changes: [Change]) -> Bool {
 
   var game = copy before, made = 0
   for change in changes {
+    // Each change that does something adds one position to the history, and each undo takes one
+    // off.
     invariant is_ahead(game, before, made)
 
     has_changed = match change {

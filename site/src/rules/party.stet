@@ -122,6 +122,7 @@ pub fn Party.after(self, moves: [Move]) -> Party {
 
   var party = copy self
   for n, move in moves {
+    // Without this, the proofs that use `after` have to assume that it returns.
     invariant party == brief.played(self, moves[..n])
 
     _ = party.play(move)

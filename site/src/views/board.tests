@@ -1,6 +1,6 @@
 // app.tests has a plan of the room.
 import test_tabs { css, open_tab, wait }
-import ../helpers { click_each, is_pink, press_each, remark, square_of }
+import ../helpers { click_each, is_pink, press_each, remark, square_of, square_under }
 
 with test_tabs
 
@@ -42,4 +42,12 @@ test "the door opens once everyone is pink" {
   tab.click("The door")
   wait(10s)
   expect remark(tab) == "You slip out into the night."
+}
+
+test "a guest has a ring on the square where they'd land, unless they're wedged in" {
+  // In this room, the guest on C2 would shuffle to B2.
+  tab = open_tab("/?room=12")
+  expect tab.attribute(css("[data-square=C2] .landing"), "visibility") is none
+  expect square_under(tab, "[data-square=C2] .landing") == (1, 1)
+  expect tab.attribute(css("[data-square=D2] .landing"), "visibility") == "hidden"
 }

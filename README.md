@@ -25,18 +25,23 @@ It's HTML and SVG, written in Stet. Stet's pages are experimental, and this one 
 These are proved, for every call that returns:
 
 - A wave fools a guest exactly when they face you, you can see them, and someone stands in line behind them. With nobody behind them, they come to chat. That finishes you, and nothing else does.
-- A fooled guest turns pink and moves one square sideways, in the direction that `Party.shuffle` gave beforehand. They stay put only if both sides are blocked. Where you stand makes no difference to that direction, and no other guest changes.
+- A fooled guest turns pink and moves one square sideways, in the direction that `Party.shuffle` gave beforehand. That's the side that they favor if it's free, or else the other. They stay put only if both sides are blocked. Where you stand makes no difference to that direction, and no other guest changes.
+- A step takes you one square that way whenever it's free, and otherwise you stay where you are. A wave never moves you. Once you're finished or have left, no move does anything.
 - Nobody ever shares a square, or stands on furniture or outside the room.
 - You leave exactly when you step up from the doormat with everyone pink.
-- After any run of moves and fresh starts, undoing each puts back the whole game, including the score.
+- `Game.play`, which the page plays through, makes each move by those rules, in order. A wave or a step takes one turn, and a bump takes none. A repeat, which costs the star, is counted exactly when a pink guest is fooled.
+- Starting over gives the room as it began, with no turns or repeats.
+- After any run of moves and fresh starts, however long, undoing each puts back the whole game, including the score. Undoing everything gets you to the start.
 
 **That a room can be solved is checked each time one is made.** The page only plays a `Puzzle`, and it's proved that there's no way to make one without a solution that gets you out, with one wave for each witness. A test solves all twelve rooms. If a seed's drafts all failed it would get a small spare room, though no seed that we've tried does.
 
-These are only tested:
+The proofs stop at `Game`. They take the table of tall and low furniture as given, and say nothing of how a key or a click becomes a move, or of what's drawn. These are only tested:
 
-- That the picture shows the position, and that the arrows on it are right. One test plays all twelve rooms through the page, and checks each shuffle against the arrow that was drawn.
-- That the generator finishes, and gives the same room for the same seed.
-- Walking by a click, hints, stars and saved results.
+- **That the picture shows the position, and its arrows are right.** One test plays all twelve rooms through the page, and checks each shuffle against the way that its arrow was turned. Another plays three rooms at random, with undo, starting over and pink guests fooled again, and reads the picture back as it goes.
+- **That each arrow can be seen.** site/test/marks.sh recognizes the pink arrows and crosses by their pixels, in screenshots of the last room: on a laptop and a phone, during a pause, beside a hint and with everyone pink. `stet test` lists those tests as not run, since it's the script that runs them. A dotted arrow is checked only for the way that it's turned.
+- **That a shared link keeps its room.** The rooms of 24 seeds are recorded, in all three sizes, and one more is read back through its address. A change that touched only other seeds would be missed.
+- **That a click walks the shortest way, and a hint gives up only when there's no way out with one wave each.** Both are compared with a search of every move, in small rooms.
+- That the generator finishes, which furniture is tall, a wave during a pause, stars and saved results.
 
 The tests run the code that makes the sound, but can't hear it.
 

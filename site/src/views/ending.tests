@@ -1,6 +1,6 @@
 // app.tests has a plan of the room.
-import test_tabs { css, open_tab }
-import ../helpers { click_each, press_each, square_of }
+import test_tabs { css, open_tab, wait }
+import ../helpers { click_each, open_quietly, press_each, remark, square_of }
 
 with test_tabs
 
@@ -26,4 +26,14 @@ test "the witnesses are counted down, and the turns are counted up" {
   click_each(tab, "A2 B2 C1")
   press_each(tab, "up")
   expect tab.texts(css(".ending p")) == ["Out in 19 turns. Everybody waved exactly once."]
+}
+
+test "you can leave once everyone is pink, even if they've shuffled across the way to the door" {
+  tab = open_quietly("/?room=7")
+  click_each(tab, "B5 B3 E2 C2 E3 D3 D5 D4 A4 C4 A2 B2")
+  expect remark(tab).ends_with("That's everyone. Head for the door.")
+  tab.click("The door")
+  wait(10s)
+  expect remark(tab) == "You slip out into the night."
+  expect tab.has_text(css(".ending"), "Everybody waved exactly once.")
 }

@@ -1,0 +1,51 @@
+import ../rules/grid { Direction, Square }
+import ../rules/party { Guest, Party }
+
+// The party as you first reach each square, and as you leave. This asks only the rules, and not the
+// code that plans a walk.
+fn wanderings(start: Party) -> List<Party> {
+  var found: List<Party> = [start], done = 0
+  while done < found.size {
+    for direction in Direction.all {
+      next = found[done].after_one(:step(direction))
+      if not found.any(it => it.you == next.you and it.status == next.status) { found.push(next) }
+    }
+
+    done += 1
+  }
+
+  found
+}
+
+// Every position that you can be in as the last witness turns pink, with one wave for each.
+fn triumphs(start: Party) -> List<Party> {
+  var seen = Set<(Square, List<Guest>)>(), waiting: List<Party> = [start], found = List<Party>()
+  while waiting.pop() is some(party) {
+    if not seen.add((party.you, party.guests)) { continue }
+    if party.is_all_pink() { found.push(party) }
+    for placed in wanderings(party) {
+      for direction in Direction.all {
+        next = placed.after_one(:wave(direction))
+        if next.witness_count() < party.witness_count() { waiting.push(next) }
+      }
+    }
+  }
+
+  found
+}
+
+fn check_leaving(chosen: Invitation) {
+  endings = triumphs(chosen.venue().puzzle.start)
+  expect not endings.is_empty()
+  expect endings.count(party => wanderings(party).any(it => it.status == :gone)) == endings.size
+}
+
+test "in whatever order you turn everyone pink, you can then leave" {
+  set_time_limit(120s)
+  check_leaving(:room(each(1..=12)))
+}
+
+test "you can leave a seed's room in the same way" {
+  set_time_limit(120s)
+  check_leaving(:gatecrash("olive {each(0..10)}", each(Crowd.all)))
+}

@@ -17,6 +17,7 @@ It's HTML and SVG, written in Stet. Stet's pages are experimental, and this one 
 - **What if a guest isn't facing you?** They miss the wave, whoever is or isn't behind them.
 - **What if there's no room to shuffle?** Each guest favors one side, and takes the other if that's blocked. If both are, they blush on the spot, and a cross says so beforehand.
 - **What blocks a line?** Guests and tall furniture block your view. Nothing stops someone farther along from counting as behind.
+- **What if the pink guests are between you and the door?** Once everyone is pink, a guest that you step into changes places with you, since the brief says that you can leave.
 - **Do they stay turned round?** No, it's only a glance.
 - **Can you wave at someone else during the pause?** Yes, unless the shuffle that's still to be shown turns their arrow. Then the wave only ends the pause, so that you see the new arrow first.
 
@@ -26,7 +27,7 @@ These are proved, for every call that returns:
 
 - A wave fools a guest exactly when they face you, you can see them, and someone stands in line behind them. With nobody behind them, they come to chat. That finishes you, and nothing else does.
 - A fooled guest turns pink and moves one square sideways, in the direction that `Party.shuffle` gave beforehand. That's the side that they favor if it's free, or else the other. They stay put only if both sides are blocked. Where you stand makes no difference to that direction, and no other guest changes.
-- A step takes you one square that way whenever it's free, and otherwise you stay where you are. A wave never moves you. Once you're finished or have left, no move does anything.
+- A step takes you one square that way whenever it's free. If a guest is there and everyone is pink, the two of you change places. Otherwise you stay where you are. A wave never moves you. Once you're finished or have left, no move does anything.
 - Nobody ever shares a square, or stands on furniture or outside the room.
 - You leave exactly when you step up from the doormat with everyone pink.
 - `Game.play`, which the page plays through, makes each move by those rules, in order. A wave or a step takes one turn, and a bump takes none. A repeat, which costs the star, is counted exactly when a pink guest is fooled.
@@ -37,6 +38,7 @@ These are proved, for every call that returns:
 
 The proofs stop at `Game`. They take the table of tall and low furniture as given, and say nothing of how a key or a click becomes a move, or of what's drawn. These are only tested:
 
+- **That you can get to the door once everyone is pink.** Every order of one wave each is tried, in the twelve rooms and in thirty from seeds.
 - **That the picture shows the position, and its arrows are right.** One test plays all twelve rooms through the page, and checks each shuffle against the way that its arrow was turned. Another plays three rooms at random, with undo, starting over and pink guests fooled again, and reads the picture back as it goes.
 - **That each arrow can be seen.** site/test/marks.sh recognizes the pink arrows and crosses by their pixels, in screenshots of the last room: on a laptop and a phone, during a pause, beside a hint and with everyone pink. `stet test` lists those tests as not run, since it's the script that runs them. A dotted arrow is checked only for the way that it's turned.
 - **That a shared link keeps its room.** The rooms of 24 seeds are recorded, in all three sizes, and one more is read back through its address. A change that touched only other seeds would be missed.

@@ -51,6 +51,7 @@ pub fn guest(frame: Frame, index: Int) -> Actor {
   at = place(frame.party, index)
   motion: Motion = match frame.beat {
     :squash => :squashing
+    :step if at != place(frame.earlier, index) => :hopping
     :reply(i, :shuffle) if i == index => :sidling
     :approach if frame.party.status == :cornered(index) => :advancing
     else => :standing

@@ -53,6 +53,19 @@ pub spec fn has_room(party: Party, from: Square, direction: Direction) -> Bool {
     and every guest in party.guests { distance(from, direction, guest.at) != 1 }
 }
 
+// "Once everyone is pink, you can leave", so a guest who's in your way then changes places with
+// you.
+pub spec fn lets_you_past(party: Party, direction: Direction, guest: Guest) -> Bool {
+  party.status == :mingling
+    and distance(party.you, direction, guest.at) == 1
+    and every other in party.guests { other.is_pink }
+}
+
+pub spec fn can_step(party: Party, direction: Direction) -> Bool {
+  has_room(party, party.you, direction)
+    or any guest in party.guests { lets_you_past(party, direction, guest) }
+}
+
 // Whether `way` is on the hand that this guest favors.
 pub spec fn favors(guest: Guest, way: Direction) -> Bool {
   clockwise = if guest.favors == :right { (guest.facing, way) } else { (way, guest.facing) }
@@ -63,8 +76,7 @@ pub spec fn favors(guest: Guest, way: Direction) -> Bool {
 pub spec fn takes_turn(party: Party, move: Move) -> Bool {
   party.status == :mingling and match move {
     :wave(_) => true
-    :step(direction) =>
-      has_room(party, party.you, direction) or party.after_one(move).status == :gone
+    :step(direction) => can_step(party, direction) or party.after_one(move).status == :gone
   }
 }
 

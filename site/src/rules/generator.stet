@@ -31,7 +31,8 @@ pub fn generate(seed: Str, crowd: Crowd) -> Puzzle {
   for _ in 0..max_drafts {
     party = draft(edit rng, crowd) else continue
     prospects = solver.prospects(party)
-    way_out = prospects.way_out else continue
+    if prospects.luck == 0.0 { continue }
+    way_out = prospects.way_out else panic("a room with any luck has a way out")
     if prospects.luck < least_luck and Puzzle.of(party, way_out) is some(puzzle) {
       (hardest, least_luck) = (puzzle, prospects.luck)
     }
@@ -82,7 +83,7 @@ fn take_back_a_wave(edit rng: random.Rng, party: Party) -> Party? {
   var options = shuffles_to_take_back(party)
   if options.is_empty() { return none }
 
-  places = Reach(party).squares()
+  places = Reach(party, may_squeeze: false).squares()
   rng.shuffle(edit options)
   for (i, guest) in options {
     var guests = copy party.guests

@@ -26,7 +26,12 @@ fn Model.is_empty(self, at: Square) -> Bool {
 fn Model.step(edit self, direction: Direction) {
   (dx, dy) = offset(direction)
   to = Square(@you.x + dx, @you.y + dy)
-  if @is_empty(to) { @you = to }
+  if @is_empty(to) {
+    @you = to
+  } else if @witnesses() == 0 and @guests.find_where(guest => guest.at == to) is some(i) {
+    (@guests[i].at, @you) = (@you, to)
+  }
+
   if to == Square(1, -1) and @guests.all(guest => guest.is_pink) { @status = :gone }
 }
 
@@ -94,6 +99,12 @@ test "the rules agree with the model" (seed: u32) {
 
 fn Model.witnesses(self) -> Int { @guests.count(guest => not guest.is_pink) }
 
+// Once everyone is pink, it makes no difference to a step where they stand.
+fn Model.is_like(self, other: Model) -> Bool {
+  (@you, @status) == (other.you, other.status)
+    and (@guests == other.guests or @witnesses() + other.witnesses() == 0)
+}
+
 // Everything that can come of this position with no wave wasted, and the fewest moves to each.
 fn Model.futures(self) -> List<(Model, Int)> {
   var found: List<(Model, Int)> = [(copy self, 0)], done = 0
@@ -108,7 +119,7 @@ fn Model.futures(self) -> List<(Model, Int)> {
         stepped,
         if waved.witnesses() < model.witnesses() { waved } else { copy model },
       ] {
-        if not found.any(it => it.0 == next) { found.push((next, moves + 1)) }
+        if not found.any(it => it.0.is_like(next)) { found.push((next, moves + 1)) }
       }
     }
   }
@@ -122,12 +133,18 @@ test "a walk reaches every square that steps can, by the shortest way" (seed: u3
   var rng = random.new(seed)
   model = crowded_model(edit rng, guest_count: rng.below(4))
   party = model.party()
-  walks = model.futures().filter(it => it.0.guests == model.guests)
+  walks = model.futures().filter(it => it.0.witnesses() == model.witnesses())
   for goal in party.room.squares() {
     steps = Reach(party).steps_to(goal)
     expect steps?.size == walks.first_where(it => it.0.you == goal).map(it => it.1)
     if steps is some(moves) {
-      expect party.after(moves) == Model { ..model, you: goal }.party()
+      var walked = copy model
+      for move in moves {
+        :step(direction) = move else panic("a walk has a wave in it")
+        walked.step(direction)
+      }
+
+      expect walked.you == goal and party.after(moves) == walked.party()
     }
   }
 }

@@ -64,23 +64,29 @@ pub fn Party.is_vacant(self, square: Square) -> Bool {
   @room.is_floor(square) and not @guests.any(guest => guest.at == square)
 }
 
+// Once everyone is pink they let you squeeze past, or their shuffles could keep you from the door.
+pub fn Party.is_passable(self, square: Square) -> Bool {
+  if @is_all_pink() { @room.is_floor(square) } else { @is_vacant(square) }
+}
+
 // Returns false if the move can't be made, and then nothing has changed.
 pub fn Party.play(edit self, move: Move) -> Bool {
   claim if not result { identical(self, old self) }
   claim if old @status != :mingling { not result }
   claim @room == old @room and @guests.size == old @guests.size
 
-  // A wave is always made, and on the spot. A step takes you one square, if that square is free.
+  // A wave is always made, and on the spot. A step takes you one square, if nothing stops it.
   claim if old @status == :mingling {
     match move {
       :wave(_) => result and @you == old @you
-      :step(direction) if brief.has_room(old self, old @you, direction) =>
+      :step(direction) if brief.can_step(old self, direction) =>
         result and brief.distance(old @you, direction, @you) == 1
       :step(_) => result == (@status == :gone) and @you == old @you
     }
   }
 
-  // Whoever is fooled turns pink and lands where they were going to. Nobody else changes at all.
+  // Whoever is fooled turns pink and lands where they were going to, and whoever lets you past
+  // takes the square that you left. Nobody else changes at all.
   spec outcome = match move {
     :wave(direction) if old @status == :mingling => (old self).reaction(old @you, direction)
     else => Reaction.nobody_there
@@ -89,6 +95,8 @@ pub fn Party.play(edit self, move: Move) -> Bool {
   claim every i, guest in old @guests {
     if outcome == :fooled(i) {
       @guests[i] == Guest { ..guest, at: (old self).landing(guest), is_pink: true }
+    } else if move is :step(direction) and brief.lets_you_past(old self, direction, guest) {
+      @guests[i] == Guest { ..guest, at: old @you }
     } else {
       @guests[i] == guest
     }
@@ -139,10 +147,12 @@ pub fn Party.after_one(self, move: Move) -> Party {
 }
 
 fn Party.step(edit self, direction: Direction) -> Bool {
+  ahead = @you.next(direction)
   if @you == @room.doormat() and direction == :north and @is_all_pink() {
     @status = :gone
-  } else if @is_vacant(@you.next(direction)) {
-    @you = @you.next(direction)
+  } else if @is_passable(ahead) {
+    if @guest_at(ahead) is some(i) { @guests[i].at = @you }
+    @you = ahead
   } else {
     return false
   }

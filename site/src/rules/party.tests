@@ -48,6 +48,12 @@ test "you leave by the door, once everyone is pink" {
   expect played(". you <^*", :step(:north)).status == :mingling
 }
 
+test "a guest changes places with you once everyone is pink, and not before" {
+  expect played("you <^* <v*", :step(:east)) == party("<^* you <v*")
+  expect played("you <^* <v", :step(:east)) == party("you <^* <v")
+  expect played("you cat <v*", :step(:east)) == party("you cat <v*")
+}
+
 test "a plan with a mistake in it is refused" {
   expect plan.parse(each("", ". <^", "you <>", "you sofa", "you .\n.")) is none
 }

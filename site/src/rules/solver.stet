@@ -3,8 +3,8 @@ import ./grid { Direction, Square }
 import ./party { Guest, Move, Party }
 import ./walk { Reach }
 
-// `luck` is the chance of getting out by fooling whoever can be fooled, in a random order. The less
-// there is, the harder the room.
+// `luck` is the chance that fooling whoever can be fooled, in a random order, turns everyone pink
+// and leaves a clear way to the door. The generator chooses by it, so a change moves seeds' rooms.
 pub data Prospects { way_out: List<Move>? = none, luck: F64 = 0.0 }
 
 type Known = Map<(Square, List<Guest>), Prospects>
@@ -37,7 +37,8 @@ fn explore(party: Party, edit known: Known) -> Prospects {
 
 fn head_for_door(party: Party) -> Prospects {
   steps = Reach(party).steps_to(party.room.doormat()) else return Prospects {}
-  Prospects { way_out: steps + [Move.step(:north)], luck: 1.0 }
+  is_clear = Reach(party, may_squeeze: false).squares().has(party.room.doormat())
+  Prospects { way_out: steps + [Move.step(:north)], luck: if is_clear { 1.0 } else { 0.0 } }
 }
 
 // For each witness who can be fooled next, the steps to a place to do it from, and then the wave.

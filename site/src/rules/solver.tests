@@ -18,8 +18,15 @@ test "luck is the chance that a random order works" {
   expect prospects(party("you . . . .\n. . . . .\n^>* . <v >v .\n. . . . .")).luck == 0.5
 }
 
-test "it's no way out if a guest ends up on the doormat" {
-  expect prospects(plan.parse("you . .\n. <^ <^*", door: 1) else panic("no plan")).way_out is none
+test "you squeeze past a guest who ends up on the doormat, which doesn't count as luck" {
+  found = prospects(party("you . .\n. <^ <^*", door: 1))
+  expect found.way_out
+    == some([:step(:south), :wave(:east), :step(:north), :step(:east), :step(:north)])
+  expect found.luck == 0.0
+}
+
+test "it's no way out if furniture cuts off the door" {
+  expect prospects(party("you cat .\n<^* cake .", door: 2)).way_out is none
 }
 
 test "a puzzle is refused if its solution stops short, or has a wave too many" {

@@ -1,11 +1,12 @@
-// Finds the way across a room, around its guests and furniture.
+// Finds the way across a room.
 import ./grid { Direction, Square }
 import ./party { Move, Party }
 
 // Each square that you can walk to, nearest first, with the last step of the shortest way there.
 pub type Reach { last_steps: Map<Square, Direction?> }
 
-pub fn Reach.new(party: Party) -> Reach {
+// Without `may_squeeze`, it goes round the guests even once they'd let you past.
+pub fn Reach.new(party: Party, may_squeeze: Bool = true) -> Reach {
   var last_steps = Map<Square, Direction?>()
   var frontier = Deque<Square>()
   last_steps[party.you] = none
@@ -13,7 +14,9 @@ pub fn Reach.new(party: Party) -> Reach {
   while frontier.pop_front() is some(square) {
     for direction in Direction.all {
       next = square.next(direction)
-      if last_steps.has(next) or not party.is_vacant(next) { continue }
+      if last_steps.has(next) { continue }
+      is_open = if may_squeeze { party.is_passable(next) } else { party.is_vacant(next) }
+      if not is_open { continue }
       last_steps[next] = direction
       frontier.push_back(next)
     }

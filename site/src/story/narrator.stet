@@ -64,7 +64,10 @@ fn describe_guest(party: Party, index: Int) -> Text {
 
 fn on_arrival(party: Party) -> Text {
   if party.status == :gone { return "You slip out into the night." }
-  if party.is_all_pink() { return "Everyone is pink. Head for the door." }
+  if party.is_all_pink() {
+    return "Everyone is pink, and will let you past. Head for the door."
+  }
+
   watchers =
     Direction.all.filter_map(direction => party.watcher(direction)).map(i => name(party, i))
   match watchers {

@@ -51,3 +51,13 @@ test "a guest has a ring on the square where they'd land, unless they're wedged 
   expect square_under(tab, "[data-square=C2] .landing") == (1, 1)
   expect tab.attribute(css("[data-square=D2] .landing"), "visibility") == "hidden"
 }
+
+test "once everyone is pink you can step past a guest, and undo puts you both back" {
+  tab = open_tab("/")
+  click_each(tab, "B4 B3 E3 D3 A2 B2 B2")
+  press_each(tab, "up")
+  expect square_of(tab, "you") == (1, 0) and square_of(tab, "maureen") == (1, 1)
+  expect remark(tab) == "Everyone is pink, and will let you past. Head for the door."
+  press_each(tab, "z")
+  expect square_of(tab, "you") == (1, 1) and square_of(tab, "maureen") == (1, 0)
+}

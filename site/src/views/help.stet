@@ -55,7 +55,7 @@ pub view Help() {
       "The pink arrow is where they'll shuffle. A dotted arrow is where they'd rather go, if nobody were there. A cross means that they're wedged in."
     </li>
     <li>
-      "Once everyone is pink, leave by the door. A pink guest can be fooled again, but you earn a star if everybody waves only once."
+      "Once everyone is pink, you can squeeze past them and leave by the door. A pink guest can be fooled again, but you earn a star if everybody waves only once."
     </li>
   </ul>
   <details>

@@ -158,3 +158,12 @@ test "a wave during a pause goes ahead if the arrow that's showing still holds" 
   press_each(tab, "a")
   expect tab.is_visible("4 witnesses to go") and tab.is_visible("3 turns")
 }
+
+test "a double click doesn't get past an arrow that's out of date" {
+  tab = open_quietly("/?seed=flan%2011&crowd=lively")
+  tab.press("w")
+  wait(2s)
+  tab.double_click("E4: Dot, faces left, shuffles up")
+  wait(10s)
+  expect square_of(tab, "dot") == (4, 3)
+}

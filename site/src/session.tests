@@ -167,3 +167,64 @@ test "a double click doesn't get past an arrow that's out of date" {
   wait(10s)
   expect square_of(tab, "dot") == (4, 3)
 }
+
+// Two guests who can both be fooled from one square of a seed's room.
+data Crossfire { seed: Text, start: Party, from: Square, first: Int, second: Int }
+
+fn Crossfire.turns_arrow(self) -> Bool {
+  guests = @start.guests
+  placed = Party.of(@start.room, @from, guests) else panic("the square is taken")
+  after = placed.after_one(:wave(guests[@first].facing.opposite()))
+  after.shuffle(guests[@second]) != placed.shuffle(guests[@second])
+}
+
+// In about one room in a hundred, fooling the first turns the second's arrow. These are such rooms.
+fn crossfires() -> List<Crossfire> {
+  var found = List<Crossfire>()
+  for n in [79, 91, 93, 178, 194, 225, 328, 575, 581, 708, 891] {
+    seed = "olive {n}"
+    start = Invitation.gatecrash(seed, :lively).venue().puzzle.start
+    for (first, from) in chances(start) {
+      for (second, other) in chances(start) {
+        if first != second and other == from {
+          found.push(Crossfire { seed, start, from, first, second })
+        }
+      }
+    }
+  }
+
+  found
+}
+
+test "a hasty wave, pressed once or twice, moves a guest only by the arrow that was showing" {
+  set_time_limit(300s)
+  turns_arrow = each(true, false)
+  var rng = random.new(1)
+  cases = crossfires().filter(it => it.turns_arrow() == turns_arrow)
+  for n in 0..8 {
+    case = cases[rng.below(cases.size)]
+    (is_click, is_doubled) = (n % 2 == 0, n >= 2)
+    guest = case.start.guests[case.second]
+    who = cast.guest(case.start.room, case.second).name
+    tab = open_quietly("/{Invitation.gatecrash(case.seed, :lively).address()}")
+    click_each(tab, case.from.label())
+    tab.press(wave_key(case.start.guests[case.first].facing.opposite()))
+    wait(Duration.from_ms(rng.below(3800)))
+
+    shown = Direction.from_name(arrows(tab)[case.second])
+    for _ in 0..if is_doubled { 2 } else { 1 } {
+      if is_click {
+        tab.click(css("[data-square={guest.at.label()}]"))
+      } else {
+        tab.press(wave_key(guest.facing.opposite()))
+      }
+
+      wait(Duration.from_ms(rng.below(500)))
+    }
+
+    wait(10s)
+    due = if not turns_arrow and shown is some(way) { guest.at.next(way) } else { guest.at }
+    expect (square_of(tab, who), is_pink(tab, who)) == (some((due.x, due.y)), not turns_arrow)
+    tab.close()
+  }
+}

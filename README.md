@@ -19,7 +19,7 @@ It's HTML and SVG, written in Stet. Stet's pages are experimental, and this one 
 - **What blocks a line?** Guests and tall furniture block your view. Nothing stops someone farther along from counting as behind.
 - **What if the pink guests are between you and the door?** Once everyone is pink, a guest that you step into changes places with you, since the brief says that you can leave.
 - **Do they stay turned round?** No, it's only a glance.
-- **Can you wave at someone else during the pause?** Yes, unless the shuffle that's still to be shown turns their arrow. Then the wave only ends the pause, so that you see the new arrow first.
+- **Can you wave at someone else during the pause?** Yes, unless the shuffle that's still to be shown turns their arrow. Then the wave only ends the pause, so that you see the new arrow first, even if you press twice. A second wave along the same line is ignored until the shuffle is over.
 
 ## The rules, and how they're kept
 

@@ -59,16 +59,18 @@ fn enter(chosen: Invitation) {
 pub fn step(direction: Direction) { play([:step(direction)]) }
 
 pub fn wave(direction: Direction) {
-  // A double click would otherwise wave at the person behind, and that's usually the end of you.
-  is_still_waving = @frame.beat is :wave | :reply(_, _) and @frame.heading == direction
+  // A double click would otherwise wave at the person behind, which is usually the end of you, or
+  // go ahead with a wave that has just been held back.
+  is_still_waving =
+    @frame.beat is :hesitate(_) | :wave | :reply(_, _) and @frame.heading == direction
   if is_still_waving { return }
 
   // A shuffle that hasn't been shown yet may have turned this guest's arrow.
   party = @game.now.party
-  if party.reaction(party.you, direction) is :fooled(i)
+  if party.status == :mingling
+      and party.reaction(party.you, direction) is :fooled(i)
       and party.shuffle(party.guests[i]) != @frame.party.shuffle(@frame.party.guests[i]) {
-    @remark = "{narrator.name(party, i)}'s arrow has changed. Wave again if you mean it."
-    settle()
+    show([Frame.still(party, direction, :hesitate(i))])
   } else {
     play([:wave(direction)])
   }

@@ -178,10 +178,11 @@ fn Crossfire.turns_arrow(self) -> Bool {
   after.shuffle(guests[@second]) != placed.shuffle(guests[@second])
 }
 
-// In about one room in a hundred, fooling the first turns the second's arrow. These are such rooms.
 fn crossfires() -> List<Crossfire> {
   var found = List<Crossfire>()
-  for n in [79, 91, 93, 178, 194, 225, 328, 575, 581, 708, 891] {
+
+  // Fooling the first turns the second's arrow in only one room in a hundred, so some are listed.
+  for n in List.filled_by(30, i => i) + [79, 91, 93, 178, 194, 225, 328, 575, 581, 708, 891] {
     seed = "olive {n}"
     start = Invitation.gatecrash(seed, :lively).venue().puzzle.start
     for (first, from) in chances(start) {

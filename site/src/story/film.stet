@@ -14,7 +14,8 @@ Pause is Json
 // What a fooled guest goes through, in order.
 pub type Act = greeting | pause | glance | blush | shuffle
 
-pub type Beat = rest | step | bump | squash | wave | reply(guest: Int, act: Act) | approach
+// You `hesitate` in place of a wave at a guest whose arrow has only just turned.
+pub type Beat = rest | step | bump | squash | hesitate(guest: Int) | wave | reply(guest: Int, act: Act) | approach
 
 // Everyone moves from where they were `earlier`. `heading` is the way that you face.
 pub data Frame { party: Party, earlier: Party, heading: Direction, beat: Beat }
@@ -29,7 +30,7 @@ pub fn Beat.length(self, pause: Pause) -> Duration {
     :step | :bump => 140ms
     :squash | :wave => 450ms
     :reply(_, :pause) => pause.length
-    :reply(_, _) => 650ms
+    :hesitate(_) | :reply(_, _) => 650ms
     :approach => 1400ms
   }
 }

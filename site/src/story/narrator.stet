@@ -20,6 +20,7 @@ pub fn comment(frame: Frame) -> Text {
       "“Sorry. Sorry.” There's no way through."
     }
     :squash => "Squish. That never happened."
+    :hesitate(i) => "{name(party, i)}'s arrow has changed. Wave again if you mean it."
     :wave => on_wave(party, frame.heading)
     :reply(i, act) => on_reply(frame, i, act)
     :rest | :step | :approach => on_arrival(party)

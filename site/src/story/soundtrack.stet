@@ -26,6 +26,6 @@ pub fn notes(frame: Frame) -> List<Note> {
     :approach => tune([220, 262, 208, 247, 277, 220, 196, 262, 233, 208], 125)
 
     // The pause is silent, which is what makes it awful.
-    :reply(_, :pause) | :rest => []
+    :reply(_, :pause) | :hesitate(_) | :rest => []
   }
 }

@@ -93,3 +93,30 @@ test "leaving in the middle of a pause leaves it behind, and Back returns" {
 test "an address with no such room leads to the first" {
   expect open_tab("/?room={each("0", "13", "-1", "attic", "")}").is_visible("Room 1 of 12")
 }
+
+test "choosing the room that you're in starts it over, which can be undone" {
+  tab = open_quietly("/?room=1")
+  press_each(tab, "right w")
+  tab.click("Rooms")
+  tab.click(css(".rooms a", showing: "The Hall"))
+  expect tab.is_visible("0 turns")
+  press_each(tab, "z")
+  expect tab.is_visible("2 turns") and is_pink(tab, "clive")
+}
+
+test "opening a room in another tab leaves this one's game alone" {
+  tab = open_quietly("/?room=1")
+  press_each(tab, "right w")
+  tab.click("Rooms")
+  tab.key_down(each("ctrl", "meta", "shift"))
+  tab.click(css(".rooms a", showing: "The Buffet"))
+  expect tab.address() == "/?room=1" and is_pink(tab, "clive")
+}
+
+test "Back returns to the room that you finished, though its address didn't name it" {
+  tab = open_quietly("/")
+  press_each(tab, through_the_hall)
+  tab.click("Next room")
+  tab.back()
+  expect tab.is_visible("Room 1 of 12")
+}

@@ -1,3 +1,4 @@
+import random
 import test_tabs { BrowserTab, css, open_tab, wait }
 import ../helpers { arrows, is_pink, open_quietly, play, press_each, remark, square_of }
 import ../rules/grid { Direction }
@@ -119,4 +120,60 @@ test "Back returns to the room that you finished, though its address didn't name
   tab.click("Next room")
   tab.back()
   expect tab.is_visible("Room 1 of 12")
+}
+
+fn ask_for(tab: BrowserTab, chosen: Invitation) {
+  if chosen is :gatecrash(seed, crowd) {
+    tab.click("Gatecrash")
+    tab.type("Seed", seed)
+    tab.type("Crowd", "{crowd.label}, with {crowd.guests} guests")
+    tab.click("Let yourself in")
+  } else {
+    tab.click("Rooms")
+    tab.click(css(".rooms a", showing: chosen.venue().title))
+  }
+}
+
+test "Back and Forward retrace your rooms, and a game lasts for as long as you stay in its room" {
+  set_time_limit(300s)
+  (address, seed) = each(("/", 1), ("/?room=attic", 2), ("/?room=1", 3))
+  choices: List<Invitation> = [:room(1), :room(2), :gatecrash("flan", :cosy)]
+  tab = open_quietly(address)
+  var rng = random.new(seed), trail: List<Invitation> = [:room(1)], at = 0
+  for n in 0..12 {
+    // Finishing the first room changes where an address that names no room leads.
+    here = copy trail[at]
+    solution = here.venue().puzzle.solution
+    turns = if n == 0 { solution.size } else { 2 }
+    press_each(tab, "r")
+    play(tab, solution[..turns])
+
+    match rng.below(6) {
+      0 | 1 if at > 0 => {
+        tab.back()
+        at -= 1
+      }
+      2 | 3 if at + 1 < trail.size => {
+        tab.forward()
+        at += 1
+      }
+      4 => {
+        tab.key_down("ctrl")
+        ask_for(tab, :room(1 + rng.below(12)))
+        tab.key_up("ctrl")
+        tab.press("escape")
+      }
+      else => {
+        chosen = choices[rng.below(choices.size)]
+        ask_for(tab, chosen)
+        if chosen != here { (trail, at) = (trail[..at + 1] + [chosen], at + 1) }
+      }
+    }
+
+    expect tab.texts(css("hgroup h2")) == [trail[at].venue().title]
+    if trail[at] == here {
+      if tab.texts(css(".turns")) == ["0 turns"] { press_each(tab, "z") }
+      expect tab.texts(css(".turns")) == ["{turns} turns"]
+    }
+  }
 }

@@ -43,6 +43,9 @@ task follow_address {
 }
 
 pub fn accept(chosen: Invitation) {
+  // This is where Back will lead, and an address that names no room moves on as you finish them.
+  router.replace(@invitation.address())
+  if chosen == @invitation { return restart() }
   enter(chosen)
   router.push(chosen.address())
 }

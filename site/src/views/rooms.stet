@@ -14,7 +14,10 @@ pub view Rooms(on.choose) {
         <a
           href={invitation.address()}
           aria-current={if invitation == session.invitation { "page" }}
-          on.click.prevent={
+          on.click={
+            // These ask the browser for another tab or window.
+            if event.ctrl or event.meta or event.shift { return }
+            event.prevent_default()
             session.accept(invitation)
             on.choose()
           }

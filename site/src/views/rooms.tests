@@ -109,7 +109,9 @@ test "opening a room in another tab leaves this one's game alone" {
   tab = open_quietly("/?room=1")
   press_each(tab, "right w")
   tab.click("Rooms")
-  tab.key_down(each("ctrl", "meta", "shift"))
+
+  // Meta opens a tab only on a Mac. The test's browser would follow the link by itself.
+  tab.key_down(each("ctrl", "shift"))
   tab.click(css(".rooms a", showing: "The Buffet"))
   expect tab.address() == "/?room=1" and is_pink(tab, "clive")
 }

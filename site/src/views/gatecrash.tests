@@ -68,3 +68,11 @@ test "a blank seed is refused, and keys in the dialog don't reach the game" {
   tab.press("right")
   expect tab.is_visible("1 turn")
 }
+
+test "the same words make the same party, when a phone has curled the apostrophe" {
+  tab = open_quietly("/")
+  tab.click("Gatecrash")
+  tab.type("Seed", "Nan’s trifle")
+  tab.click("Let yourself in")
+  expect occupants(tab, :lively) == occupants(open_tab("/?seed=nan's+trifle"), :lively)
+}

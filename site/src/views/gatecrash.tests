@@ -1,3 +1,4 @@
+import random
 import test_tabs { BrowserTab, css, open_tab }
 import ../helpers { arrows, open_quietly, play }
 import ../rules/generator
@@ -75,4 +76,33 @@ test "the same words make the same party, when a phone has curled the apostrophe
   tab.type("Seed", "Nan’s trifle")
   tab.click("Let yourself in")
   expect occupants(tab, :lively) == occupants(open_tab("/?seed=nan's+trifle"), :lively)
+}
+
+// The ways that a keyboard, a phone or a pasted message may write a character.
+fn spellings(plain: Char) -> List<Text> {
+  match plain {
+    ' ' => [" ", "  ", "\u{a0}", "\u{3000}"]
+    '\'' => ["'", "‘", "’"]
+    '"' => ["\"", "“", "”"]
+    'è' => ["è", "È", "e\u{300}", "E\u{300}"]
+    else => ["{plain}", "{plain}".upper_ascii()]
+  }
+}
+
+test "however the words are typed, they lead to one address" {
+  set_time_limit(120s)
+  words = `nan's "best" crème`
+  tab = open_quietly("/?seed=flan&crowd=cosy")
+  var rng = random.new(1)
+  for _ in 0..20 {
+    var typed = ""
+    for plain in words.chars {
+      typed.add(rng.choice(spellings(plain)) else panic("it has no spelling"))
+    }
+
+    tab.click("Gatecrash")
+    tab.type("Seed", typed)
+    tab.click("Let yourself in")
+    expect tab.address() == "/?seed=nan%27s%20%22best%22%20cr%C3%A8me&crowd=cosy"
+  }
 }

@@ -2,7 +2,7 @@
 
 You waved back at someone who meant the person behind you. This is a puzzle, in plasticine, about tricking every witness into doing the same. It has twelve rooms, and makes more from any seed.
 
-Click the floor to walk, a guest to wave, and the door to leave. Or step with the arrow keys, and wave with WASD or with Shift and an arrow. Z undoes, R starts over and H gives a hint. **Gatecrash** makes a room from a seed, and the page's address then leads a friend to the same one. The browser remembers your options and your best result in each of the twelve rooms. It doesn't remember a game in progress, so a reload or a visit to another room starts it again.
+Click the floor to walk, a guest to wave, and the door to leave. Or step with the arrow keys, and wave with WASD or with Shift and an arrow. Z undoes, R starts over and H gives a hint. **Gatecrash** makes a room from a seed, and the page's address then leads a friend to the same one. So does typing the same words, with any capitals, spacing or style of quotes. The browser remembers your options and your best result in each of the twelve rooms. It doesn't remember a game in progress, so a reload or a visit to another room starts it again.
 
     stet run --watch       # serves it at http://127.0.0.1:8080
     stet test --scripts    # needs Node 22.15 or later, and Chromium

@@ -10,9 +10,18 @@ pub fn Invitation.to_room(number: Int) -> Invitation? {
   if 1 <= number <= chapters.size { :room(number) } else { none }
 }
 
-// A phone capitalizes what's typed, and that shouldn't lead to a different party.
-pub fn Invitation.from_seed(typed: Str, crowd: Crowd) -> Invitation? {
-  seed = unicode.lower(unicode.trim(typed))
+// Keyboards differ in their capitals, spaces, quotes and accents, and that shouldn't lead to a
+// different party.
+pub fn Invitation.from_words(typed: Str, crowd: Crowd) -> Invitation? {
+  words = unicode.nfc(unicode.lower(unicode.words(typed).join(" ")))
+  plain = words.replace("‘", "'").replace("’", "'").replace("“", "\"").replace("”", "\"")
+  Invitation.from_seed(plain, crowd)
+}
+
+// This reads a link. It can't be as lenient as `from_words`, or a link that's been shared could
+// change its room.
+pub fn Invitation.from_seed(written: Str, crowd: Crowd) -> Invitation? {
+  seed = unicode.lower(unicode.trim(written))
   if seed.is_empty() { none } else { :gatecrash(seed, crowd) }
 }
 

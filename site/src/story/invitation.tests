@@ -49,3 +49,14 @@ test "you can leave a seed's room in the same way" {
   set_time_limit(120s)
   check_leaving(:gatecrash("olive {each(0..10)}", each(Crowd.all)))
 }
+
+test "a link keeps its seed as it was spelled, and so keeps its room" {
+  seed = each("nan’s trifle", "damp  flan", "cre\u{300}me")
+  expect Invitation.from_seed(seed, :cosy) == Invitation.gatecrash(seed, :cosy)
+}
+
+test "whatever is typed, its link reads back as the same seed" (typed: Text) {
+  chosen = Invitation.from_words(typed, :cosy)
+  expect (chosen is none) == unicode.trim(typed).is_empty()
+  if chosen is some(:gatecrash(seed, _)) { expect Invitation.from_seed(seed, :cosy) == chosen }
+}

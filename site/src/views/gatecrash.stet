@@ -7,7 +7,7 @@ import ../story/invitation { Invitation, random_seed }
 pub view Gatecrash(on.choose) {
   var seed = random_seed()
   var crowd = if session.invitation is :gatecrash(_, current) { current } else { Crowd.lively }
-  live chosen = Invitation.from_seed(@seed, @crowd)
+  live chosen = Invitation.from_words(@seed, @crowd)
 
   fn go_in() {
     session.accept(@chosen else return)

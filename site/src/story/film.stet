@@ -15,7 +15,15 @@ Pause is Json
 pub type Act = greeting | pause | glance | blush | shuffle
 
 // You `hesitate` in place of a wave at a guest whose arrow has only just turned.
-pub type Beat = rest | step | bump | squash | hesitate(guest: Int) | wave | reply(guest: Int, act: Act) | approach
+pub type Beat =
+  | rest
+  | step
+  | bump
+  | squash
+  | hesitate(guest: Int)
+  | wave
+  | reply(guest: Int, act: Act)
+  | approach
 
 // Everyone moves from where they were `earlier`. `heading` is the way that you face.
 pub data Frame { party: Party, earlier: Party, heading: Direction, beat: Beat }

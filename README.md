@@ -34,7 +34,7 @@ These are proved, for every call that returns:
 - Starting over gives the room as it began, with no turns or repeats.
 - After any run of moves and fresh starts, however long, undoing each puts back the whole game, including the score. Undoing everything gets you to the start.
 
-**That a room can be solved is checked each time one is made.** The page only plays a `Puzzle`, and it's proved that there's no way to make one without a solution that gets you out, with one wave for each witness. A test solves all twelve rooms. If a seed's drafts all failed it would get a small spare room, though no seed that we've tried does.
+**That a room can be solved is checked each time one is made.** The page only plays a `Puzzle`, and it's proved that there's no way to make one without a solution that gets you out, with one wave for each witness, and that a room with such a solution in hand is never refused. A test solves all twelve rooms. If a seed's drafts all failed it would get a small spare room, though no seed that we've tried does.
 
 The proofs stop at `Game`. They take the table of tall and low furniture as given, and say nothing of how a key or a click becomes a move, or of what's drawn. These are only tested:
 

@@ -103,7 +103,7 @@ pub fn Party.play(edit self, move: Move) -> Bool {
   }
 
   // A chat finishes you, and nothing else does.
-  claim every i in 0..@guests.size {
+  claim every i: Int {
     if old @status == :mingling { (@status == :cornered(i)) == (outcome == :chats(i)) }
   }
 
@@ -170,6 +170,7 @@ fn Party.wave(edit self, direction: Direction) {
 
 // What would come of standing on `from` and waving in this direction.
 pub fn Party.reaction(self, from: Square, direction: Direction) -> Reaction {
+  claim if result is :fooled(i) | :chats(i) | :looks_elsewhere(i) { 0 <= i < @guests.size }
   claim every i, guest in @guests {
     (result == :fooled(i))
       == (brief.faces(guest, from)

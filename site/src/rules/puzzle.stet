@@ -9,6 +9,13 @@ pub type Puzzle { pub readonly start: Party, pub readonly solution: List<Move> }
 
 // The solver isn't proved, so whatever it proposes is played through here.
 pub fn Puzzle.of(start: Party, solution: List<Move>) -> Puzzle? {
+  claim if result is some(puzzle) { puzzle.start == start and puzzle.solution == solution }
+  claim (result is not none)
+    == (start.status == :mingling
+      and start.after(solution).status == :gone
+      and solution.count(move => move is :wave(_))
+        == start.guests.count(guest => not guest.is_pink))
+
   if start.status != :mingling or start.after(solution).status != :gone { return none }
   if wave_count(solution) != start.witness_count() { return none }
   Puzzle { start, solution }

@@ -47,7 +47,7 @@ pub fn generate(seed: Str, crowd: Crowd) -> Puzzle {
 fn draft(edit rng: random.Rng, crowd: Crowd) -> Party? {
   room = furnish(edit rng, crowd)
   var places = room.squares().filter(at => is_good_place(room, at))
-  var party = try invite(try Party.of(room, room.doormat(), []), try rng.choice(places))
+  var party = try invite(try Party.of(room, room.doormat(), []), try pick(edit rng, places))
   for _ in 0..crowd.guests {
     if take_back_a_wave(edit rng, party) is some(earlier) {
       party = earlier
@@ -58,8 +58,14 @@ fn draft(edit rng: random.Rng, crowd: Crowd) -> Party? {
     }
   }
 
-  you = try rng.choice(Reach(party).squares().filter(at => places.has(at)))
+  you = try pick(edit rng, Reach(party).squares().filter(at => places.has(at)))
   Party.of(room, you, party.guests)
+}
+
+// Stet promises that `below`, `sample` and `shuffle` stay the same between releases, and makes no
+// such promise for `Rng.choice`.
+fn pick(edit rng: random.Rng, squares: [Square]) -> Square? {
+  if squares.is_empty() { none } else { squares[rng.below(squares.size)] }
 }
 
 fn invite(party: Party, at: Square) -> Party? {

@@ -11,6 +11,13 @@ Click the floor to walk, a guest to wave, and the door to leave. Or step with th
 
 It's HTML and SVG, written in Stet. Stet's pages are experimental, and this one has only been tried in Chromium.
 
+## Questions for the owner
+
+- **Should a shuffle be able to cut you off from the door?** It can't, once everyone is pink. If it could, rooms 7, 9 and 12 would be harder, and the page would have to tell you that you're trapped.
+- **Should a game in progress be saved?** It isn't. That would mean keeping each room's moves in the browser.
+- **Should a guest who has nobody behind them come to chat, even if they aren't facing you?** They don't, though the brief's sentence about chatting makes no such exception.
+- **Should Next room skip the rooms that you've finished?** It does so only after room 12.
+
 ## Where the brief was open
 
 - **Can a pink guest be fooled again?** Yes, since the brief says "exactly when". They can come over to chat, too. No room needs a second wave from anyone, and you earn a star by doing without.
@@ -43,7 +50,7 @@ The proofs stop at `Game`. They take the table of tall and low furniture as give
 - **That each arrow can be seen.** site/test/marks.sh recognizes the pink arrows and crosses by their pixels, in screenshots of the last room: on a laptop and a phone, during a pause, beside a hint and with everyone pink. `stet test` lists those tests as not run, since it's the script that runs them. A dotted arrow is checked only for the way that it's turned.
 - **That a shared link keeps its room.** The rooms of 24 seeds are recorded, in all three sizes, and one more is read back through its address. A change that touched only other seeds would be missed.
 - **That a click walks the shortest way, and a hint gives up only when there's no way out with one wave each.** Both are compared with a search of every move, in small rooms.
-- That the generator finishes, which furniture is tall, a wave during a pause, stars and saved results.
+- That the generator finishes, which furniture is tall, a wave during a pause, how a typed seed is read, Back and Forward, stars and saved results.
 
 The tests run the code that makes the sound, but can't hear it.
 

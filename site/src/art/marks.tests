@@ -154,7 +154,8 @@ test "the marks can be seen in the gloom of a pause, and once everyone is pink" 
   expect marks_in_sight(tab, :laptop, "pause")
     == marks_due(last_room.start.after(moves[..last_wave]))
   wait(10s)
-  expect marks_in_sight(tab, :laptop, "pink") == marks_due(last_room.start.after(moves))
+  expect marks_in_sight(tab, :laptop, "pink")
+    == marks_due(last_room.start.after(moves[..last_wave + 1]))
 }
 
 test "no mark is under a hint's ring, or under the ring that shows where a guest will land" {

@@ -11,12 +11,15 @@ Click the floor to walk, a guest to wave, and the door to leave. Or step with th
 
 It's HTML and SVG, written in Stet. Stet's pages are experimental, and this one has only been tried in Chromium.
 
-## Questions for the owner
+## The after-party
 
-- **Should a shuffle be able to cut you off from the door?** It can't, once everyone is pink. If it could, rooms 7, 9 and 12 would be harder, and the page would have to tell you that you're trapped.
-- **Should a game in progress be saved?** It isn't. That would mean keeping each room's moves in the browser.
-- **Should a guest who has nobody behind them come to chat, even if they aren't facing you?** They don't, though the brief's sentence about chatting makes no such exception.
-- **Should Next room skip the rooms that you've finished?** It does so only after room 12.
+Rooms 13 and 14 have a waiter, 15 and 16 have nosy guests, and 17 and 18 have both. None of their stars could be earned if the waiter stood still, or if the nosy guests never turned.
+
+- **The waiter** carries a tray. He isn't a guest or a witness, but he takes up a square, blocks views, steps and shuffles, and counts as someone behind. A wave at him takes a turn and does nothing. Each time a guest is fooled, even a pink one, he goes one square the way that his black and white chevrons point, after their shuffle. If a wall, furniture, a guest or you is there, he turns right round instead. Once every guest is pink he changes places with you, and keeps his heading.
+- **A nosy guest** has opera glasses and a plume, and follows all the rules for guests. When another guest is fooled, and the shuffle and the waiter's move are over, each nosy guest who can see that guest turns to face them, and stays so. That takes the same row or column, with no person (you included) and nothing tall between. They do it even when pink. They favor the same hand, so their arrow turns with them.
+- **Gatecrash's Late crowd** has six guests, one or two of them nosy, and a waiter. On the way out that the hints give, he moves and a nosy guest turns.
+
+Rooms 1 to 12, saved results and the rooms of the other three crowds have to stay as they are.
 
 ## Where the brief was open
 
@@ -26,7 +29,8 @@ It's HTML and SVG, written in Stet. Stet's pages are experimental, and this one 
 - **What blocks a line?** Guests and tall furniture block your view. Nothing stops someone farther along from counting as behind.
 - **What if the pink guests are between you and the door?** Once everyone is pink, a guest that you step into changes places with you, since the brief says that you can leave.
 - **Do they stay turned round?** No, it's only a glance.
-- **Can you wave at someone else during the pause?** Yes, unless the shuffle that's still to be shown turns their arrow. Then the wave only ends the pause, so that you see the new arrow first, even if you press twice. A second wave along the same line is ignored until the shuffle is over.
+- **Can you wave at someone else during the pause?** Yes, unless anything that's still to be shown turns that guest or their arrow. Then the wave only ends the pause, so that you see the change first, even if you press twice. A second wave along the same line is ignored until the shuffle is over.
+- **Does Next room skip the rooms that you've finished?** Only after the last room.
 
 ## The rules, and how they're kept
 

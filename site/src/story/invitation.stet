@@ -39,6 +39,9 @@ pub fn Invitation.caption(self) -> Text {
   }
 }
 
+// A seed's walls are painted like one of the first twelve rooms, however many more there are.
+const seed_paints = 12
+
 pub data Venue { title: Text, advice: Text, paint: Literal, puzzle: Puzzle }
 
 pub fn Invitation.venue(self) -> Venue {
@@ -55,7 +58,7 @@ pub fn Invitation.venue(self) -> Venue {
     :gatecrash(seed, crowd) => Venue {
       title: "“{seed}”",
       advice: "You weren't even invited. Send a friend this page's address, and they'll get the same room.",
-      paint: chapters[seed.bytes.sum(byte => Int(byte)) % chapters.size].paint,
+      paint: chapters[seed.bytes.sum(byte => Int(byte)) % seed_paints].paint,
       puzzle: generator.generate(seed, crowd),
     }
   }

@@ -60,3 +60,9 @@ test "whatever is typed, its link reads back as the same seed" (typed: Text) {
   expect (chosen is none) == unicode.trim(typed).is_empty()
   if chosen is some(:gatecrash(seed, _)) { expect Invitation.from_seed(seed, :cosy) == chosen }
 }
+
+test "a seed's walls are the color that they always have been" {
+  seeds = ["abc", "trifle", "flan 11", "olive 3"]
+  expect seeds.map(seed => "{Invitation.gatecrash(seed, :cosy).venue().paint}")
+    == ["#6f9a4a", "#2f7a8c", "#7a62a8", "#c98a3a"]
+}

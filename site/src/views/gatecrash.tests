@@ -38,6 +38,26 @@ test "a link that's been shared leads to the room that it always has" {
   ]
 }
 
+test "so does a link to a heaving party" {
+  expect occupants(open_tab("/?seed=abc&crowd=heaving"), :heaving) == [
+    "D1: doormat",
+    "G1: low record player",
+    "B2: Priya, faces up, shuffles left",
+    "C2: tall bookcase",
+    "D2: Desmond, faces right, shuffles down",
+    "E2: low cat",
+    "B3: Dot, faces left, shuffles down",
+    "C3: Tariq, faces left, shuffles nowhere",
+    "E3: low cake",
+    "F3: The Vicar, faces up, shuffles right",
+    "C4: Clive, faces left, shuffles down",
+    "D4: Maureen, faces left, shuffles up",
+    "E4: low punch bowl",
+    "F4: Gwen, faces right, shuffles down",
+    "F5: you",
+  ]
+}
+
 test "a seed's room can be played out, and leads on to another" {
   tab = open_quietly("/?seed=trifle&crowd=cosy")
   play(tab, generator.generate("trifle", :cosy).solution)

@@ -1,7 +1,7 @@
 // The words of SPEC.md, as definitions for the prover. They measure lines by arithmetic, where the
 // game compares rows and columns, so that one slip can't change both.
 import ./grid { Direction, Square }
-import ./party { Guest, Move, Party }
+import ./party { Guest, Move, Party, Waiter }
 
 // How many squares ahead `to` is. That's negative if it's behind, and 0 if it's off the line.
 pub spec fn distance(from: Square, direction: Direction, to: Square) -> Int {
@@ -18,10 +18,11 @@ pub spec fn distance(from: Square, direction: Direction, to: Square) -> Int {
 
 pub spec fn faces(guest: Guest, you: Square) -> Bool { distance(guest.at, guest.facing, you) > 0 }
 
-pub spec fn is_seen(party: Party, you: Square, direction: Direction, guest: Guest) -> Bool {
-  gap = distance(you, direction, guest.at)
+pub spec fn is_seen(party: Party, you: Square, direction: Direction, at: Square) -> Bool {
+  gap = distance(you, direction, at)
   gap > 0
     and every other in party.guests { not (0 < distance(you, direction, other.at) < gap) }
+    and not (party.waiter is some(waiter) and 0 < distance(you, direction, waiter.at) < gap)
     and every piece in party.room.furniture {
       not (piece.kind.is_tall and 0 < distance(you, direction, piece.at) < gap)
     }
@@ -29,17 +30,18 @@ pub spec fn is_seen(party: Party, you: Square, direction: Direction, guest: Gues
 
 pub spec fn has_someone_behind(party: Party, guest: Guest) -> Bool {
   any other in party.guests { distance(guest.at, guest.facing, other.at) < 0 }
+    or (party.waiter is some(waiter) and distance(guest.at, guest.facing, waiter.at) < 0)
 }
 
 // Whether this guest falls for a wave in this direction, from where you stand.
 pub spec fn is_fooled(party: Party, direction: Direction, guest: Guest) -> Bool {
   faces(guest, party.you)
-    and is_seen(party, party.you, direction, guest)
+    and is_seen(party, party.you, direction, guest.at)
     and has_someone_behind(party, guest)
 }
 
 // Whether the next square this way is inside the walls, with no furniture or guest on it.
-pub spec fn has_room(party: Party, from: Square, direction: Direction) -> Bool {
+spec fn is_open(party: Party, from: Square, direction: Direction) -> Bool {
   (x, y) = match direction {
     :north => (from.x, from.y - 1)
     :east => (from.x + 1, from.y)
@@ -53,17 +55,33 @@ pub spec fn has_room(party: Party, from: Square, direction: Direction) -> Bool {
     and every guest in party.guests { distance(from, direction, guest.at) != 1 }
 }
 
-// "Once everyone is pink, you can leave", so a guest who's in your way then changes places with
-// you.
-pub spec fn lets_you_past(party: Party, direction: Direction, guest: Guest) -> Bool {
+pub spec fn has_room(party: Party, from: Square, direction: Direction) -> Bool {
+  is_open(party, from, direction)
+    and not (party.waiter is some(waiter) and distance(from, direction, waiter.at) == 1)
+}
+
+// The waiter goes one square the way he's heading, or else turns right round. In this party, the
+// guest has already shuffled.
+pub spec fn is_pace(party: Party, before: Waiter, after: Waiter) -> Bool {
+  (at, heading) = (before.at, before.heading)
+  if is_open(party, at, heading) and distance(at, heading, party.you) != 1 {
+    distance(at, heading, after.at) == 1 and after.heading == heading
+  } else {
+    after.at == at and after.heading.dx == -heading.dx and after.heading.dy == -heading.dy
+  }
+}
+
+// "Once everyone is pink, you can leave", so whoever is in your way then changes places with you.
+pub spec fn lets_you_past(party: Party, direction: Direction, at: Square) -> Bool {
   party.status == :mingling
-    and distance(party.you, direction, guest.at) == 1
+    and distance(party.you, direction, at) == 1
     and every other in party.guests { other.is_pink }
 }
 
 pub spec fn can_step(party: Party, direction: Direction) -> Bool {
   has_room(party, party.you, direction)
-    or any guest in party.guests { lets_you_past(party, direction, guest) }
+    or any guest in party.guests { lets_you_past(party, direction, guest.at) }
+    or (party.waiter is some(waiter) and lets_you_past(party, direction, waiter.at))
 }
 
 // Whether `way` is on the hand that this guest favors.

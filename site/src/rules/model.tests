@@ -2,14 +2,20 @@
 import random
 import ./grid { Direction, Hand, Square }
 import ./hint { Hint }
-import ./party { Guest, Move, Party, Status }
+import ./party { Guest, Move, Party, Status, Waiter }
 import ./room { Furniture, Piece, Room }
 import ./walk { Reach }
 
 const width = 4
 const height = 3
 
-type Model { you: Square, guests: List<Guest>, furniture: List<Piece>, status: Status }
+type Model {
+  you: Square,
+  guests: List<Guest>,
+  waiter: Waiter?,
+  furniture: List<Piece>,
+  status: Status,
+}
 
 table offset(direction: Direction) -> (Int, Int) {
   :north => (0, -1)
@@ -20,7 +26,7 @@ table offset(direction: Direction) -> (Int, Int) {
 
 fn Model.is_empty(self, at: Square) -> Bool {
   taken = @guests.map(guest => guest.at) + @furniture.map(piece => piece.at) + [@you]
-  0 <= at.x < width and 0 <= at.y < height and not taken.has(at)
+  0 <= at.x < width and 0 <= at.y < height and not taken.has(at) and @waiter?.at != at
 }
 
 fn Model.step(edit self, direction: Direction) {
@@ -30,6 +36,8 @@ fn Model.step(edit self, direction: Direction) {
     @you = to
   } else if @witnesses() == 0 and @guests.find_where(guest => guest.at == to) is some(i) {
     (@guests[i].at, @you) = (@you, to)
+  } else if @witnesses() == 0 and @waiter is some(waiter) and waiter.at == to {
+    (@waiter, @you) = (Waiter { at: @you, heading: waiter.heading }, to)
   }
 
   if to == Square(1, -1) and @guests.all(guest => guest.is_pink) { @status = :gone }
@@ -37,14 +45,17 @@ fn Model.step(edit self, direction: Direction) {
 
 fn Model.wave(edit self, direction: Direction) {
   (dx, dy) = offset(direction)
-  var in_line = List<Int>()
+
+  // The waiter has no place in the guest list, so he's a none.
+  var in_line = List<Int?>()
   for n in 1..=width {
     at = Square(@you.x + n * dx, @you.y + n * dy)
     if in_line.is_empty() and @furniture.any(it => it.at == at and it.kind.is_tall) { return }
     if @guests.find_where(guest => guest.at == at) is some(i) { in_line.push(i) }
+    if @waiter?.at == at { in_line.push(none) }
   }
 
-  nearest = in_line.first() else return
+  [some(nearest), ..] = in_line else return
   if offset(@guests[nearest].facing) != (-dx, -dy) { return }
   if in_line.size == 1 {
     @status = :cornered(nearest)
@@ -56,22 +67,37 @@ fn Model.wave(edit self, direction: Direction) {
   sides = [sign, -sign].map(n => Square(at.x + n * dy, at.y - n * dx))
   @guests[nearest].at = sides.first_where(side => @is_empty(side)) else at
   @guests[nearest].is_pink = true
+  @serve()
+}
+
+fn Model.serve(edit self) {
+  Waiter { at, heading } = @waiter else return
+  (dx, dy) = offset(heading)
+  to = Square(at.x + dx, at.y + dy)
+  back =
+    Direction.all.first_where(way => offset(way) == (-dx, -dy)) else panic("it has no opposite")
+  @waiter = if @is_empty(to) { Waiter { at: to, heading } } else { Waiter { at, heading: back } }
 }
 
 fn Model.party(self) -> Party {
   room = Room { width, height, door: 1, furniture: @furniture }
-  Party.of(room, @you, @guests) else panic("the squares are all different")
+  Party.of(room, @you, @guests, @waiter) else panic("the squares are all different")
 }
 
 fn crowded_model(edit rng: random.Rng, guest_count: Int = 5) -> Model {
-  squares = rng.sample(Room { width, height, door: 1, furniture: [] }.squares(), 3 + guest_count)
+  squares = rng.sample(Room { width, height, door: 1, furniture: [] }.squares(), 4 + guest_count)
   Model {
     you: squares[0],
     furniture: squares[1..3].map(at => Piece {
       kind: Furniture.all[rng.below(Furniture.all.size)],
       at,
     }),
-    guests: squares[3..].map(at => Guest {
+    waiter: if rng.chance(0.5) {
+      Waiter { at: squares[3], heading: Direction.all[rng.below(4)] }
+    } else {
+      none
+    },
+    guests: squares[4..].map(at => Guest {
       at,
       facing: Direction.all[rng.below(4)],
       favors: Hand.all[rng.below(2)],
@@ -94,6 +120,7 @@ test "the rules agree with the model" (seed: u32) {
     }
 
     expect (party.you, party.guests, party.status) == (model.you, model.guests, model.status)
+    expect party.waiter == model.waiter
   }
 }
 
@@ -102,7 +129,8 @@ fn Model.witnesses(self) -> Int { @guests.count(guest => not guest.is_pink) }
 // Once everyone is pink, it makes no difference to a step where they stand.
 fn Model.is_like(self, other: Model) -> Bool {
   (@you, @status) == (other.you, other.status)
-    and (@guests == other.guests or @witnesses() + other.witnesses() == 0)
+    and ((@guests, @waiter) == (other.guests, other.waiter)
+      or @witnesses() + other.witnesses() == 0)
 }
 
 // Everything that can come of this position with no wave wasted, and the fewest moves to each.

@@ -6,22 +6,27 @@ import ./room { Room }
 // A guest shuffles toward the hand that they `favor`, if there's room on that side.
 pub data Guest { at: Square, facing: Direction, favors: Hand, is_pink: Bool = false }
 
+// He isn't a guest or a witness. He walks only when a guest is fooled.
+pub data Waiter { at: Square, heading: Direction }
+
 pub type Move = step(Direction) | wave(Direction)
 
 // Here and in Status, a guest is known by their place in the party's list.
-pub type Reaction = fooled(Int) | chats(Int) | looks_elsewhere(Int) | nobody_there
+pub type Reaction = fooled(Int) | chats(Int) | looks_elsewhere(Int) | waiter_ignores | nobody_there
 pub type Status = mingling | cornered(Int) | gone
 
 pub type Party {
   pub readonly room: Room,
   pub readonly you: Square,
   pub readonly guests: List<Guest>,
+  pub readonly waiter: Waiter?,
   pub readonly status: Status,
 }
   // Everyone has a square of floor to themselves.
   claim @room.is_floor(@you)
   claim every guest in @guests { @room.is_floor(guest.at) and guest.at != @you }
   claim stand_apart(@guests)
+  claim if @waiter is some(waiter) { is_unclaimed(waiter.at, @room, @you, @guests) }
   // You never get away while there's a witness.
   claim if @status == :gone {
     every guest in @guests { guest.is_pink }
@@ -33,20 +38,30 @@ fn stand_apart(guests: [Guest]) -> Bool {
   }
 }
 
+fn is_unclaimed(square: Square, room: Room, you: Square, guests: [Guest]) -> Bool {
+  room.is_floor(square) and square != you and not guests.any(guest => guest.at == square)
+}
+
 // This is none unless everyone has a square of floor to themselves.
-pub fn Party.of(room: Room, you: Square, guests: List<Guest>) -> Party? {
+pub fn Party.of(room: Room, you: Square, guests: List<Guest>, waiter: Waiter? = none) -> Party? {
   claim (result is not none)
     == (room.is_floor(you)
       and stand_apart(guests)
-      and every guest in guests { room.is_floor(guest.at) and guest.at != you })
+      and every guest in guests { room.is_floor(guest.at) and guest.at != you }
+      and if waiter is some(him) { is_unclaimed(him.at, room, you, guests) })
 
   claim if result is some(party) {
-    party.room == room and party.you == you and party.guests == guests and party.status == :mingling
+    party.room == room
+      and party.you == you
+      and party.guests == guests
+      and party.waiter == waiter
+      and party.status == :mingling
   }
 
   if not room.is_floor(you) or not stand_apart(guests) { return none }
   if guests.any(guest => not room.is_floor(guest.at) or guest.at == you) { return none }
-  Party { room: copy room, you, guests, status: :mingling }
+  if waiter is some(him) and not is_unclaimed(him.at, room, you, guests) { return none }
+  Party { room: copy room, you, guests, waiter, status: :mingling }
 }
 
 pub fn Party.is_all_pink(self) -> Bool { @guests.all(guest => guest.is_pink) }
@@ -57,11 +72,21 @@ pub fn Party.guest_at(self, square: Square) -> Int? {
   @guests.find_where(guest => guest.at == square)
 }
 
+pub fn Party.has_waiter_at(self, square: Square) -> Bool { @waiter?.at == square }
+
+// Whether a guest or the waiter stands on a square that passes this test.
+fn Party.has_someone(self, is_wanted: fn(Square) -> Bool) -> Bool {
+  @guests.any(guest => is_wanted(guest.at)) or (@waiter is some(waiter) and is_wanted(waiter.at))
+}
+
 // Your own square counts as vacant. You're in front of anyone you fool, so never in their way.
 pub fn Party.is_vacant(self, square: Square) -> Bool {
-  claim result == (@room.is_floor(square) and every guest in @guests { guest.at != square })
+  claim result
+    == (@room.is_floor(square)
+      and @waiter?.at != square
+      and every guest in @guests { guest.at != square })
 
-  @room.is_floor(square) and not @guests.any(guest => guest.at == square)
+  @room.is_floor(square) and not @has_someone(at => at == square)
 }
 
 // Once everyone is pink they let you squeeze past, or their shuffles could keep you from the door.
@@ -95,10 +120,23 @@ pub fn Party.play(edit self, move: Move) -> Bool {
   claim every i, guest in old @guests {
     if outcome == :fooled(i) {
       @guests[i] == Guest { ..guest, at: (old self).landing(guest), is_pink: true }
-    } else if move is :step(direction) and brief.lets_you_past(old self, direction, guest) {
+    } else if move is :step(direction) and brief.lets_you_past(old self, direction, guest.at) {
       @guests[i] == Guest { ..guest, at: old @you }
     } else {
       @guests[i] == guest
+    }
+  }
+
+  // The waiter takes one pace when a guest is fooled, and keeps his heading when he lets you past.
+  // Nothing else moves him or turns him.
+  claim match old @waiter {
+    none => @waiter is none
+    some(waiter) => if outcome is :fooled(_) {
+      @waiter is some(after) and brief.is_pace(self, waiter, after)
+    } else if move is :step(direction) and brief.lets_you_past(old self, direction, waiter.at) {
+      @waiter == Waiter { ..waiter, at: old @you }
+    } else {
+      @waiter == waiter
     }
   }
 
@@ -152,6 +190,7 @@ fn Party.step(edit self, direction: Direction) -> Bool {
     @status = :gone
   } else if @is_passable(ahead) {
     if @guest_at(ahead) is some(i) { @guests[i].at = @you }
+    if edit @waiter is some(waiter) and waiter.at == ahead { waiter.at = @you }
     @you = ahead
   } else {
     return false
@@ -162,11 +201,29 @@ fn Party.step(edit self, direction: Direction) -> Bool {
 
 fn Party.wave(edit self, direction: Direction) {
   match @reaction(@you, direction) {
-    :fooled(i) => @guests[i] = Guest { ..@guests[i], at: @landing(@guests[i]), is_pink: true }
+    :fooled(i) => {
+      @embarrass(i)
+      @move_waiter()
+    }
     :chats(i) => @status = :cornered(i)
-    :looks_elsewhere(_) | :nobody_there => return
+    :looks_elsewhere(_) | :waiter_ignores | :nobody_there => return
   }
 }
+
+fn Party.embarrass(edit self, fooled: Int) {
+  @guests[fooled] = Guest { ..@guests[fooled], at: @landing(@guests[fooled]), is_pink: true }
+}
+
+fn Party.move_waiter(edit self) {
+  waiter = @waiter else return
+  @waiter = if is_unclaimed(waiter.ahead(), @room, @you, @guests) {
+    Waiter { ..waiter, at: waiter.ahead() }
+  } else {
+    Waiter { ..waiter, heading: waiter.heading.opposite() }
+  }
+}
+
+pub fn Waiter.ahead(self) -> Square { @at.next(@heading) }
 
 // What would come of standing on `from` and waving in this direction.
 pub fn Party.reaction(self, from: Square, direction: Direction) -> Reaction {
@@ -174,21 +231,25 @@ pub fn Party.reaction(self, from: Square, direction: Direction) -> Reaction {
   claim every i, guest in @guests {
     (result == :fooled(i))
       == (brief.faces(guest, from)
-        and brief.is_seen(self, from, direction, guest)
+        and brief.is_seen(self, from, direction, guest.at)
         and brief.has_someone_behind(self, guest))
   }
 
   claim every i, guest in @guests {
     (result == :chats(i))
       == (brief.faces(guest, from)
-        and brief.is_seen(self, from, direction, guest)
+        and brief.is_seen(self, from, direction, guest.at)
         and not brief.has_someone_behind(self, guest))
   }
 
+  claim (result == :waiter_ignores)
+    == (@waiter is some(waiter) and brief.is_seen(self, from, direction, waiter.at))
+
+  if @waiter is some(waiter) and @can_see(from, direction, waiter.at) { return :waiter_ignores }
   i = @guests.find_where(guest => @can_see(from, direction, guest.at)) else return :nobody_there
   seen = @guests[i]
   if seen.facing != direction.opposite() { return :looks_elsewhere(i) }
-  if @guests.any(other => seen.at.leads_to(other.at, direction)) { :fooled(i) } else { :chats(i) }
+  if @has_someone(at => seen.at.leads_to(at, direction)) { :fooled(i) } else { :chats(i) }
 }
 
 // The guest in this direction, if any, who would see you wave.
@@ -198,7 +259,7 @@ pub fn Party.watcher(self, direction: Direction) -> Int? {
 
 fn Party.can_see(self, from: Square, direction: Direction, square: Square) -> Bool {
   from.leads_to(square, direction)
-    and not @guests.any(guest => is_between(guest.at, from, square, direction))
+    and not @has_someone(at => is_between(at, from, square, direction))
     and not @room.furniture.any(
       piece => piece.kind.is_tall and is_between(piece.at, from, square, direction)
     )
@@ -238,7 +299,9 @@ pub fn Party.landing(self, guest: Guest) -> Square {
 
 // Walking up to a guest never changes the way that they'll shuffle.
 pub proof fn shuffle_ignores_you(before: Party, after: Party, guest: Guest) {
-  require before.room == after.room and before.guests == after.guests
+  require before.room == after.room
+    and before.guests == after.guests
+    and before.waiter == after.waiter
 
   claim before.shuffle(guest) == after.shuffle(guest)
 }

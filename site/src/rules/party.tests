@@ -54,6 +54,43 @@ test "a guest changes places with you once everyone is pink, and not before" {
   expect played("you cat <v*", :step(:east)) == party("you cat <v*")
 }
 
+test "the waiter counts as someone behind, and blocks a view, a step and a shuffle" {
+  expect wave_east("you <^ lamp W^") == :fooled(0)
+  expect wave_east("you W< <^ <^") == :waiter_ignores
+  expect wave_east("you lamp W<") == :nobody_there
+  expect played("you W> <^", :step(:east)) == party("you W> <^")
+  expect played(". W> .\nyou <^ <^\n. . .", :wave(:east)).guests[0].at == Square(1, 2)
+}
+
+test "a wave that fools nobody leaves the waiter as he was" {
+  text = each("you . W<", "you >^ W> .", "you <^\nW> .", "you .\nW> .")
+  expect played(text, :wave(:east)).waiter == party(text).waiter
+}
+
+test "the waiter goes one square when a guest is fooled, even a pink one" {
+  expect played("you {each("<^", "<^*")} W> . .", :wave(:east)) == party("you <^* . W> .")
+}
+
+test "a wall, furniture, a guest or you turn the waiter round" {
+  expect played("you <^ W>", :wave(:east)) == party("you <^* W<")
+  obstacle = each("cat", "lamp", "^>")
+  expect played("you <^ . W> {obstacle}", :wave(:east)) == party("you <^* . W< {obstacle}")
+  expect played(". W> you <^ <^", :wave(:east)) == party(". W< you <^* <^")
+
+  // He's on the doormat, and the door has just opened.
+  expect played("W^ >^ you", :wave(:west)) == party("Wv >^* you")
+}
+
+test "the waiter moves after the shuffle" {
+  expect played(". . .\nyou <^ W<", :wave(:east)) == party(". <^* .\nyou W< .")
+  expect played("W> . .\nyou <^ <^", :wave(:east)) == party("W< <^* .\nyou . <^")
+}
+
+test "the waiter is no witness, and keeps his heading as he lets you past" {
+  expect played("you Wv <^*", :step(:east)) == party("Wv you <^*")
+  expect played("you Wv <^*", :step(:north)).status == :gone
+}
+
 test "a plan with a mistake in it is refused" {
-  expect plan.parse(each("", ". <^", "you <>", "you sofa", "you .\n.")) is none
+  expect plan.parse(each("", ". <^", "you <>", "you sofa", "you W< W>", "you .\n.")) is none
 }

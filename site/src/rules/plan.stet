@@ -5,8 +5,9 @@
 //     cake   a piece of furniture, by its name
 //     <^     a guest, who faces the way of the first arrow and favors the way of the second
 //     <^*    the same guest, already pink
+//     W>     the waiter, who is heading the way of the arrow
 import ./grid { Direction, Hand, Square }
-import ./party { Guest, Party }
+import ./party { Guest, Party, Waiter }
 import ./puzzle { Puzzle }
 import ./room { Furniture, Piece, Room }
 
@@ -18,18 +19,21 @@ pub fn parse(plan: Str, door: Int = 0) -> Party? {
   var room = Room { width, height: rows.size, door, furniture: [] }
   var guests = List<Guest>()
   var you: Square? = none
+  var waiter: Waiter? = none
   for at in room.squares() {
     word = rows[at.y][at.x]
     if word == "you" {
       you = at
     } else if Furniture.from_name(word) is some(kind) {
       room.furniture.push(Piece { kind, at })
+    } else if word.bytes is ['W', heading] and waiter is none {
+      waiter = Waiter { at, heading: try arrow(heading) }
     } else if word != "." {
       guests.push(try parse_guest(word, at))
     }
   }
 
-  Party.of(room, try you, guests)
+  Party.of(room, try you, guests, waiter)
 }
 
 fn parse_guest(word: Str, at: Square) -> Guest? {

@@ -1,13 +1,13 @@
 // Searches for a way out in which nobody has to wave twice.
 import ./grid { Direction, Square }
-import ./party { Guest, Move, Party }
+import ./party { Guest, Move, Party, Waiter }
 import ./walk { Reach }
 
 // `luck` is the chance that fooling whoever can be fooled, in a random order, turns everyone pink
 // and leaves a clear way to the door. The generator chooses by it, so a change moves seeds' rooms.
 pub data Prospects { way_out: List<Move>? = none, luck: F64 = 0.0 }
 
-type Known = Map<(Square, List<Guest>), Prospects>
+type Known = Map<(Square, List<Guest>, Waiter?), Prospects>
 
 pub fn prospects(party: Party) -> Prospects {
   if party.status != :mingling { return Prospects {} }
@@ -18,7 +18,7 @@ pub fn prospects(party: Party) -> Prospects {
 // Each level of the search turns one more guest pink, so it goes no deeper than the guest list.
 fn explore(party: Party, edit known: Known) -> Prospects {
   if party.is_all_pink() { return head_for_door(party) }
-  position = (party.you, copy party.guests)
+  position = (party.you, copy party.guests, party.waiter)
   if known.get(position) is some(found) { return found }
 
   options = tricks(party)
@@ -43,7 +43,7 @@ fn head_for_door(party: Party) -> Prospects {
 
 // For each witness who can be fooled next, the steps to a place to do it from, and then the wave.
 // Places that touch are as good as each other. Those on either side of some low furniture aren't,
-// since the guest's shuffle could cut one off from the other.
+// since the guest's shuffle could cut one off from the other. Nor is one in the waiter's way.
 fn tricks(party: Party) -> List<List<Move>> {
   reach = Reach(party)
   squares = reach.squares()
@@ -55,7 +55,7 @@ fn tricks(party: Party) -> List<List<Move>> {
       at => at.leads_to(guest.at, toward) and party.reaction(at, toward) == :fooled(i)
     )
     for n, place in places {
-      if places[..n].any(nearer => are_neighbors(nearer, place)) { continue }
+      if places[..n].any(nearer => are_alike(party, nearer, place)) { continue }
       steps = reach.steps_to(place) else panic("the place came from this reach")
       found.push(steps + [Move.wave(toward)])
     }
@@ -64,6 +64,7 @@ fn tricks(party: Party) -> List<List<Move>> {
   found
 }
 
-fn are_neighbors(a: Square, b: Square) -> Bool {
+fn are_alike(party: Party, a: Square, b: Square) -> Bool {
+  if party.waiter is some(waiter) and [a, b].has(waiter.ahead()) { return false }
   Direction.all.any(direction => a.next(direction) == b)
 }

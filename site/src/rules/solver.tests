@@ -1,3 +1,4 @@
+import ./hint { Hint }
 import ./plan { party }
 import ./puzzle { Puzzle }
 
@@ -34,4 +35,14 @@ test "a puzzle is refused if its solution stops short, or has a wave too many" {
   expect Puzzle.of(start, [:wave(:east), :step(:north)]) is not none
   expect Puzzle.of(start, [:wave(:east)]) is none
   expect Puzzle.of(start, [:wave(:east), :wave(:south), :step(:north)]) is none
+}
+
+test "the way out passes the nearest place, to stand in the waiter's way or out of it" {
+  // The guest on A3 needs the waiter to stay behind them.
+  keep_him = party("W> . .\n. you .\nv> ^> .\n. . cat\n. ^>* .")
+  expect Hint(keep_him) == :fool(1, Square(1, 0))
+
+  // The guest on B4 needs him to come across.
+  fetch_him = party(". . .\nW> you .\n. ^> .\n. v< .\n. . .")
+  expect Hint(fetch_him) == :fool(0, Square(1, 0))
 }

@@ -5,7 +5,7 @@ import ./party { Move, Party }
 // Each square that you can walk to, nearest first, with the last step of the shortest way there.
 pub type Reach { last_steps: Map<Square, Direction?> }
 
-// Without `may_squeeze`, it goes round the guests even once they'd let you past.
+// Without `may_squeeze`, it goes round people even once they'd let you past.
 pub fn Reach.new(party: Party, may_squeeze: Bool = true) -> Reach {
   var last_steps = Map<Square, Direction?>()
   var frontier = Deque<Square>()

@@ -67,7 +67,7 @@ fn shoot_wave(before: Party, after: Party, heading: Direction) -> List<Frame> {
   beats: List<Beat> = match before.reaction(before.you, heading) {
     :fooled(i) => [Beat.wave] + Act.all.map(act => Beat.reply(i, act))
     :chats(i) => [:wave, :reply(i, :greeting), :approach]
-    :looks_elsewhere(_) | :nobody_there => [:wave]
+    :looks_elsewhere(_) | :waiter_ignores | :nobody_there => [:wave]
   }
 
   var frames = beats.map(beat => Frame.still(before, heading, beat))

@@ -82,6 +82,7 @@ fn on_wave(party: Party, direction: Direction) -> Text {
   match party.reaction(party.you, direction) {
     :fooled(_) | :chats(_) => "You wave."
     :looks_elsewhere(i) => "{name(party, i)} isn't facing you, and misses it."
+    :waiter_ignores => "The waiter ignores you. Nobody has ever caught his eye."
     :nobody_there => "There's nobody in sight that way. You turn it into a stretch."
   }
 }

@@ -1,5 +1,5 @@
-// The words of SPEC.md, as definitions for the prover. They measure lines by arithmetic, where the
-// game compares rows and columns, so that one slip can't change both.
+// The words of SPEC.md and README.md, as definitions for the prover. They measure lines by
+// arithmetic, where the game compares rows and columns, so that one slip can't change both.
 import ./grid { Direction, Square }
 import ./party { Guest, Move, Party, Waiter }
 
@@ -69,6 +69,22 @@ pub spec fn is_pace(party: Party, before: Waiter, after: Waiter) -> Bool {
   } else {
     after.at == at and after.heading.dx == -heading.dx and after.heading.dy == -heading.dy
   }
+}
+
+// A nosy guest turns to face the square `at` if they can see it, and changes in no other way. In
+// this party, the shuffle and the waiter's move are over.
+pub spec fn is_stare(party: Party, before: Guest, after: Guest, at: Square) -> Bool {
+  after == Guest { ..before, facing: after.facing }
+    and if any way: Direction { has_view(party, before.at, way, at) } {
+      faces(after, at)
+    } else {
+      after.facing == before.facing
+    }
+}
+
+spec fn has_view(party: Party, from: Square, way: Direction, at: Square) -> Bool {
+  is_seen(party, from, way, at)
+    and not (0 < distance(from, way, party.you) < distance(from, way, at))
 }
 
 // "Once everyone is pink, you can leave", so whoever is in your way then changes places with you.

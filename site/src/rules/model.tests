@@ -29,6 +29,8 @@ fn Model.is_empty(self, at: Square) -> Bool {
   0 <= at.x < width and 0 <= at.y < height and not taken.has(at) and @waiter?.at != at
 }
 
+fn Model.is_tall(self, at: Square) -> Bool { @furniture.any(it => it.at == at and it.kind.is_tall) }
+
 fn Model.step(edit self, direction: Direction) {
   (dx, dy) = offset(direction)
   to = Square(@you.x + dx, @you.y + dy)
@@ -50,7 +52,7 @@ fn Model.wave(edit self, direction: Direction) {
   var in_line = List<Int?>()
   for n in 1..=width {
     at = Square(@you.x + n * dx, @you.y + n * dy)
-    if in_line.is_empty() and @furniture.any(it => it.at == at and it.kind.is_tall) { return }
+    if in_line.is_empty() and @is_tall(at) { return }
     if @guests.find_where(guest => guest.at == at) is some(i) { in_line.push(i) }
     if @waiter?.at == at { in_line.push(none) }
   }
@@ -68,6 +70,19 @@ fn Model.wave(edit self, direction: Direction) {
   @guests[nearest].at = sides.first_where(side => @is_empty(side)) else at
   @guests[nearest].is_pink = true
   @serve()
+  for way in Direction.all { @catch_eye(@guests[nearest].at, way) }
+}
+
+// Goes out from the fooled guest to the first person, who turns this way if they're nosy.
+fn Model.catch_eye(edit self, from: Square, way: Direction) {
+  (dx, dy) = offset(way)
+  for n in 1..=width {
+    at = Square(from.x - n * dx, from.y - n * dy)
+    if at == @you or @waiter?.at == at or @is_tall(at) { return }
+    i = @guests.find_where(guest => guest.at == at) else continue
+    if @guests[i].is_nosy { @guests[i].facing = way }
+    return
+  }
 }
 
 fn Model.serve(edit self) {
@@ -102,6 +117,7 @@ fn crowded_model(edit rng: random.Rng, guest_count: Int = 5) -> Model {
       facing: Direction.all[rng.below(4)],
       favors: Hand.all[rng.below(2)],
       is_pink: rng.chance(0.7),
+      is_nosy: rng.chance(0.4),
     }),
     status: :mingling,
   }

@@ -3,11 +3,20 @@ import ./brief
 import ./grid { Direction, Hand, Square }
 import ./room { Room }
 
-// A guest shuffles toward the hand that they `favor`, if there's room on that side.
-pub data Guest { at: Square, facing: Direction, favors: Hand, is_pink: Bool = false }
+// A guest shuffles toward the hand that they `favor`, if there's room on that side. A nosy one
+// turns to stare at whoever else is fooled.
+pub data Guest {
+  at: Square,
+  facing: Direction,
+  favors: Hand,
+  is_pink: Bool = false,
+  is_nosy: Bool = false,
+}
 
 // He isn't a guest or a witness. He walks only when a guest is fooled.
 pub data Waiter { at: Square, heading: Direction }
+
+pub fn Waiter.ahead(self) -> Square { @at.next(@heading) }
 
 pub type Move = step(Direction) | wave(Direction)
 
@@ -110,8 +119,9 @@ pub fn Party.play(edit self, move: Move) -> Bool {
     }
   }
 
-  // Whoever is fooled turns pink and lands where they were going to, and whoever lets you past
-  // takes the square that you left. Nobody else changes at all.
+  // Whoever is fooled turns pink and lands where they were going to, and each nosy guest who can
+  // then see them turns to face them. Whoever lets you past takes the square that you left. No
+  // other guest changes at all.
   spec outcome = match move {
     :wave(direction) if old @status == :mingling => (old self).reaction(old @you, direction)
     else => Reaction.nobody_there
@@ -120,6 +130,8 @@ pub fn Party.play(edit self, move: Move) -> Bool {
   claim every i, guest in old @guests {
     if outcome == :fooled(i) {
       @guests[i] == Guest { ..guest, at: (old self).landing(guest), is_pink: true }
+    } else if outcome is :fooled(fooled) and guest.is_nosy {
+      brief.is_stare(self, guest, @guests[i], @guests[fooled].at)
     } else if move is :step(direction) and brief.lets_you_past(old self, direction, guest.at) {
       @guests[i] == Guest { ..guest, at: old @you }
     } else {
@@ -204,6 +216,7 @@ fn Party.wave(edit self, direction: Direction) {
     :fooled(i) => {
       @embarrass(i)
       @move_waiter()
+      @turn_heads(i)
     }
     :chats(i) => @status = :cornered(i)
     :looks_elsewhere(_) | :waiter_ignores | :nobody_there => return
@@ -223,7 +236,18 @@ fn Party.move_waiter(edit self) {
   }
 }
 
-pub fn Waiter.ahead(self) -> Square { @at.next(@heading) }
+fn Party.turn_heads(edit self, fooled: Int) {
+  spectacle = @guests[fooled].at
+  @guests =
+    @guests.map(guest => Guest { ..guest, facing: @stare(guest, spectacle) else guest.facing })
+}
+
+// The way that this guest would turn to look at someone, if they're nosy and have a clear view.
+fn Party.stare(self, guest: Guest, at: Square) -> Direction? {
+  if not guest.is_nosy { return none }
+  way = try guest.at.direction_to(at)
+  if @can_see(guest.at, way, at) and not is_between(@you, guest.at, at, way) { way } else { none }
+}
 
 // What would come of standing on `from` and waving in this direction.
 pub fn Party.reaction(self, from: Square, direction: Direction) -> Reaction {

@@ -91,6 +91,39 @@ test "the waiter is no witness, and keeps his heading as he lets you past" {
   expect played("you Wv <^*", :step(:north)).status == :gone
 }
 
+// The guest on B2 is fooled, and shuffles up to B1. This is the way that the one on D1 then faces.
+fn onlooker(guest: Str, between: Str = ".", below: Str = ".") -> Direction {
+  after = played(". . {between} {guest}\nyou <^ {below} ^>", :wave(:east))
+  after.guests[after.guest_at(Square(3, 0)) else panic("they've moved")].facing
+}
+
+test "a nosy guest turns to whoever is fooled, whichever way they faced, and even if they're pink" {
+  expect onlooker(each("^>?", ">v?", "v<?", "<^?", "^>?*")) == :west
+  expect onlooker("^>") == :north
+}
+
+test "a nosy guest sees over low furniture, but not past anything tall or anybody" {
+  expect onlooker("^>?", between: "cake") == :west
+  expect onlooker("^>?", between: each("books", "^>", "^>?", "W^")) == :north
+  expect played("^>? you <^ <^", :wave(:east)) == party("^>? you <^* <^")
+}
+
+test "a nosy guest looks once the shuffle and the waiter's move are over" {
+  expect onlooker("^>?", below: "W^") == :north
+  expect onlooker("^>?", between: "Wv") == :west
+  expect played(". . .\nyou <^ ^>?", :wave(:east)) == party(". <^* .\nyou . ^>?")
+}
+
+test "every nosy guest in sight turns, and keeps their hand, but the fooled one doesn't" {
+  expect played(". ^>? .\nyou <^? ^<?\n. >^? .", :wave(:east))
+    == party(". v<? .\nyou <^?* <v?\n. ^<? .")
+}
+
+test "a pink guest who is fooled again is stared at, but a missed wave turns nobody" {
+  expect played("you <^* ^>?", :wave(:east)) == party("you <^* <^?")
+  expect played("you >^ ^>?", :wave(:east)) == party("you >^ ^>?")
+}
+
 test "a plan with a mistake in it is refused" {
   expect plan.parse(each("", ". <^", "you <>", "you sofa", "you W< W>", "you .\n.")) is none
 }

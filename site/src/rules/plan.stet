@@ -5,6 +5,7 @@
 //     cake   a piece of furniture, by its name
 //     <^     a guest, who faces the way of the first arrow and favors the way of the second
 //     <^*    the same guest, already pink
+//     <^?    a nosy guest, or <^?* if they're pink too
 //     W>     the waiter, who is heading the way of the arrow
 import ./grid { Direction, Hand, Square }
 import ./party { Guest, Party, Waiter }
@@ -37,10 +38,11 @@ pub fn parse(plan: Str, door: Int = 0) -> Party? {
 }
 
 fn parse_guest(word: Str, at: Square) -> Guest? {
-  [first, second] = (word.strip_suffix("*") else word).bytes else return none
+  sort = word.strip_suffix("*") else word
+  [first, second] = (sort.strip_suffix("?") else sort).bytes else return none
   (facing, favored) = (try arrow(first), try arrow(second))
   favors = try Hand.all.first_where(hand => facing.turned(hand) == favored)
-  Guest { at, facing, favors, is_pink: word.ends_with("*") }
+  Guest { at, facing, favors, is_pink: word.ends_with("*"), is_nosy: sort.ends_with("?") }
 }
 
 table arrow(symbol: u8) -> Direction? {

@@ -144,7 +144,7 @@ action show(frames: List<Frame>) {
     if next.beat is :wave | :squash { @hint = none }
     @remark = narrator.comment(next)
     if settings.has_sound { speaker.play(soundtrack.notes(next)) }
-    await sleep(next.beat.length(settings.pause))
+    await sleep(next.length(settings.pause))
   }
 
   @moving_frame = none

@@ -223,6 +223,16 @@ fn Party.wave(edit self, direction: Direction) {
   }
 }
 
+// How things stand once a fooled guest has shuffled, and then once the waiter has moved. The page
+// shows these on the way to the end of the wave.
+pub fn Party.stages(self, fooled: Int) -> (Party, Party) {
+  var party = copy self
+  party.embarrass(fooled)
+  shuffled = copy party
+  party.move_waiter()
+  (shuffled, party)
+}
+
 fn Party.embarrass(edit self, fooled: Int) {
   @guests[fooled] = Guest { ..@guests[fooled], at: @landing(@guests[fooled]), is_pink: true }
 }

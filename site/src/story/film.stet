@@ -14,7 +14,8 @@ Pause is Json
 // What a fooled guest goes through, in order.
 pub type Act = greeting | pause | glance | blush | shuffle
 
-// You `hesitate` in place of a wave at a guest whose arrow has only just turned.
+// You `hesitate` in place of a wave at a guest whose arrow has only just turned. After a reply,
+// the waiter may `serve` by walking or turning round, and nosy guests may `stare` at the guest.
 pub type Beat =
   | rest
   | step
@@ -23,22 +24,38 @@ pub type Beat =
   | hesitate(guest: Int)
   | wave
   | reply(guest: Int, act: Act)
+  | serve
+  | stare(guest: Int)
   | approach
 
-// Everyone moves from where they were `earlier`. `heading` is the way that you face.
-pub data Frame { party: Party, earlier: Party, heading: Direction, beat: Beat }
+// Everyone moves from where they were `earlier`. `heading` is the way that you face. A frame
+// `has_sequel` if it's a shuffle or the waiter's move, and the same wave has more to show.
+pub data Frame {
+  party: Party,
+  earlier: Party,
+  heading: Direction,
+  beat: Beat,
+  has_sequel: Bool = false,
+}
 
 pub fn Frame.still(party: Party, heading: Direction, beat: Beat) -> Frame {
   Frame { party, earlier: party, heading, beat }
 }
 
-pub fn Beat.length(self, pause: Pause) -> Duration {
-  match self {
+// Whether this guest is turning to stare.
+pub fn Frame.is_turning(self, guest: Int) -> Bool {
+  @beat is :stare(_) and @party.guests[guest].facing != @earlier.guests[guest].facing
+}
+
+pub fn Frame.length(self, pause: Pause) -> Duration {
+  // This leaves time to read the remark, before the sequel's replaces it.
+  if @has_sequel { return 1300ms }
+  match @beat {
     :rest => 0ms
     :step | :bump => 140ms
     :squash | :wave => 450ms
     :reply(_, :pause) => pause.length
-    :hesitate(_) | :reply(_, _) => 650ms
+    :hesitate(_) | :reply(_, _) | :serve | :stare(_) => 650ms
     :approach => 1400ms
   }
 }
@@ -65,12 +82,29 @@ pub fn shoot(start: Party, moves: [Move]) -> List<Frame> {
 
 fn shoot_wave(before: Party, after: Party, heading: Direction) -> List<Frame> {
   beats: List<Beat> = match before.reaction(before.you, heading) {
-    :fooled(i) => [Beat.wave] + Act.all.map(act => Beat.reply(i, act))
+    :fooled(i) => return shoot_fooling(before, after, heading, i)
     :chats(i) => [:wave, :reply(i, :greeting), :approach]
     :looks_elsewhere(_) | :waiter_ignores | :nobody_there => [:wave]
   }
 
   var frames = beats.map(beat => Frame.still(before, heading, beat))
   frames[beats.size - 1].party = after
+  frames
+}
+
+fn shoot_fooling(before: Party, after: Party, heading: Direction, guest: Int) -> List<Frame> {
+  (shuffled, served) = before.stages(guest)
+  beats = [Beat.wave] + Act.all.map(act => Beat.reply(guest, act))
+  var frames = beats.map(beat => Frame.still(before, heading, beat))
+  frames[beats.size - 1].party = shuffled
+  for sequel in [
+    Frame { party: served, earlier: shuffled, heading, beat: :serve },
+    Frame { party: after, earlier: served, heading, beat: :stare(guest) },
+  ] {
+    if sequel.party == sequel.earlier { continue }
+    frames[frames.size - 1].has_sequel = true
+    frames.push(sequel)
+  }
+
   frames
 }

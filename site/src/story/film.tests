@@ -30,7 +30,34 @@ test "a step says who can see you, or why you can't leave" {
   expect script("you >v >v*", [:step(:north)]) == ["You can't leave yet. Not with 1 witness."]
 }
 
+test "the shuffle, the waiter's move and the stares are shown one at a time, in that order" {
+  frames = shoot(plan.party(". you . .\n^>? ^> . ^>?\n. W> . ."), [:wave(:south)])
+  expect frames[5..].map(frame => frame.party) == [
+    plan.party(". you . .\n^>? . ^>* ^>?\n. W> . ."),
+    plan.party(". you . .\n^>? . ^>* ^>?\n. . W> ."),
+    plan.party(". you . .\n>v? . ^>* <^?\n. . W> ."),
+  ]
+  expect frames[5..].map(narrator.comment) == [
+    "Clive blames an old cricket injury.",
+    "The waiter glides right.",
+    "Maureen and Priya turn to stare at Clive.",
+  ]
+}
+
+test "only the last remark sends you to the door" {
+  expect script("W> you <^ ^>?*", [:wave(:east)])[5..] == [
+    "Maureen was only checking her bun.",
+    "You're in the waiter's way. He turns on his heel.",
+    "Clive turns to stare at Maureen. That's everyone. Head for the door.",
+  ]
+}
+
+test "nothing is said of a nosy guest who was looking already" {
+  expect script("you <^ <^? W>", [:wave(:east)]).last()
+    == "The waiter can't get through. He turns on his heel."
+}
+
 test "a film ends where the rules do" (moves: List<Move>) {
-  start = plan.puzzle("you <v <^*\n. . .").start
+  start = plan.puzzle(each("you <v <^*\n. . .", "you <v Wv\n^>?* . .")).start
   expect (shoot(start, moves).last()?.party else start) == start.after(moves)
 }

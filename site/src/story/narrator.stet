@@ -23,6 +23,8 @@ pub fn comment(frame: Frame) -> Text {
     :hesitate(i) => "{name(party, i)}'s arrow has changed. Wave again if you mean it."
     :wave => on_wave(party, frame.heading)
     :reply(i, act) => on_reply(frame, i, act)
+    :serve => sign_off(frame, on_serve(frame))
+    :stare(i) => sign_off(frame, on_stare(frame, i))
     :rest | :step | :approach => on_arrival(party)
   }
 }
@@ -43,6 +45,8 @@ pub fn whisper(party: Party, hint: Hint) -> Text {
 pub fn describe(party: Party, square: Square) -> Text {
   contents: Text = if party.guest_at(square) is some(i) {
     describe_guest(party, i)
+  } else if party.waiter is some(waiter) and waiter.at == square {
+    "the waiter, heading {waiter.heading.word}"
   } else if party.room.furniture.first_where(piece => piece.at == square) is some(piece) {
     "{if piece.kind.is_tall { "tall" } else { "low" }} {piece.kind.noun}"
   } else if square == party.you {
@@ -58,9 +62,10 @@ pub fn describe(party: Party, square: Square) -> Text {
 
 fn describe_guest(party: Party, index: Int) -> Text {
   guest = party.guests[index]
+  sort = if guest.is_nosy { ", nosy" } else { "" }
   color = if guest.is_pink { ", pink" } else { "" }
   shuffle = party.shuffle(guest)?.word else "nowhere"
-  "{name(party, index)}{color}, faces {guest.facing.word}, shuffles {shuffle}"
+  "{name(party, index)}{sort}{color}, faces {guest.facing.word}, shuffles {shuffle}"
 }
 
 fn on_arrival(party: Party) -> Text {
@@ -94,10 +99,34 @@ fn on_reply(frame: Frame, guest: Int, act: Act) -> Text {
     :pause => "…"
     :glance => "{person.called} looks round."
     :blush => if frame.earlier.guests[guest].is_pink { "Oh no. Not again." } else { "Oh." }
-    :shuffle if frame.party.is_all_pink() =>
-      "{person.called} {excuse(person)}. That's everyone. Head for the door."
-    :shuffle => "{person.called} {excuse(person)}."
+    :shuffle => sign_off(frame, "{person.called} {excuse(person)}.")
   }
+}
+
+fn on_serve(frame: Frame) -> Text {
+  waiter = frame.party.waiter else panic("there's nobody to serve")
+  if waiter.at != frame.earlier.waiter?.at { return "The waiter glides {waiter.heading.word}." }
+  if frame.earlier.waiter?.ahead() == frame.party.you {
+    "You're in the waiter's way. He turns on his heel."
+  } else {
+    "The waiter can't get through. He turns on his heel."
+  }
+}
+
+fn on_stare(frame: Frame, fooled: Int) -> Text {
+  party = frame.party
+  var names = List<Text>()
+  for i in 0..party.guests.size {
+    if frame.is_turning(i) { names.push(name(party, i)) }
+  }
+
+  verb = if names.size == 1 { "turns" } else { "turn" }
+  "{names.join(" and ")} {verb} to stare at {name(party, fooled)}."
+}
+
+fn sign_off(frame: Frame, remark: Str) -> Text {
+  is_over = frame.party.is_all_pink() and not frame.has_sequel
+  if is_over { "{remark} That's everyone. Head for the door." } else { "{remark}" }
 }
 
 table excuse(person: Person) -> Str {

@@ -23,6 +23,8 @@ pub fn notes(frame: Frame) -> List<Note> {
     :reply(_, :glance) => [note(700, 950, 90)]
     :reply(_, :blush) => [note(330, 311, 230), note(294, 220, 420, after: 240)]
     :reply(_, :shuffle) => tune([170, 150, 170, 140], 130)
+    :serve => tune([1568, 2093, 1760], 70)
+    :stare(_) => [note(330, 660, 160), note(660, 520, 260, after: 170)]
     :approach => tune([220, 262, 208, 247, 277, 220, 196, 262, 233, 208], 125)
 
     // The pause is silent, which is what makes it awful.

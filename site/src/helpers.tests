@@ -1,5 +1,6 @@
 // Reads the picture back, for the page tests.
 import test_tabs { BrowserTab, css, open_blank_tab, wait }
+import ./rules/grid { Square }
 import ./rules/party { Move }
 
 // Sound moves a test from the simulated browser to Chromium, which is slow for a long game.
@@ -73,3 +74,16 @@ pub fn way_of(tab: BrowserTab, mark: Str) -> Text {
 }
 
 pub fn remark(tab: BrowserTab) -> Text { tab.texts(css(".remark")).join("") }
+
+// Where the waiter is drawn and the way that his mark is turned, as in "B2 east".
+pub fn waiter_shown(tab: BrowserTab) -> Text? {
+  if tab.count(css(".tray")) == 0 { return none }
+  (x, y) = try square_of(tab, "waiter")
+  way = way_of(tab, ".heading")
+  expect square_under(tab, ".route") == (x, y) and not is_pink(tab, "waiter")
+  expect tab.attribute(css("[data-person=waiter] .figure"), "data-facing") == way
+  "{Square(x, y).label()} {way}"
+}
+
+// What a screen reader says of a square.
+pub fn label_of(tab: BrowserTab, square: Str) -> Text { tab.name_of(css("[data-square={square}]")) }

@@ -9,6 +9,7 @@ import ./rules/party { Move, Party }
 import ./rules/walk { Reach }
 import ./settings
 import ./speaker
+import ./story/cast
 import ./story/film { Frame }
 import ./story/invitation { Invitation }
 import ./story/narrator
@@ -79,14 +80,14 @@ pub fn wave(direction: Direction) {
   }
 }
 
-// A click on a guest waves at them, and a click on the floor walks there. It goes by the picture,
+// A click on someone waves at them, and a click on the floor walks there. It goes by the picture,
 // since that's what the person was aiming at.
 pub fn choose(square: Square) {
-  guest = @frame.party.guest_at(square) else return walk(square)
+  person = cast.standing_on(@frame.party, square) else return walk(square)
   if @game.now.party.you.direction_to(square) is some(direction) {
     wave(direction)
   } else {
-    @remark = "{narrator.name(@frame.party, guest)} isn't in your row or column."
+    @remark = "{person.called} isn't in your row or column."
   }
 }
 

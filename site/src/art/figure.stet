@@ -24,7 +24,8 @@ pub view Figure(person: Person, pose: Pose) {
       if pose.arm != :down { <RaisedArm arm={pose.arm}/> }
       <Lump d="M-12-50q12-5 24 0q11 16 10 34q-1 13-22 13t-22-13q-1-18 10-34z" color={top}/>
       <Groove d="M-18-13q18 9 36 0"/>
-      <HangingArms pose={pose}/>
+      if person.extra == :tray { <Apron facing={pose.facing}/><Tray/> }
+      <HangingArms facing={pose.facing} has_both={pose.arm == :down and person.extra != :tray}/>
       if pose.facing != :north {
         <g transform="translate({pose.facing.dx.abs() * 9} -38)">
           <Neckwear extra={person.extra}/>
@@ -54,14 +55,14 @@ view Feet(facing: Direction) {
   }
 }
 
-view HangingArms(pose: Pose) {
-  if pose.facing.dx != 0 {
+view HangingArms(facing: Direction, has_both: Bool) {
+  if facing.dx != 0 {
     <Coil d="M-3-39q-7 14 1 24" width={9.0} color={top}/>
     <Ball x={0} y={-12} rx={6} ry={6} color={skin}/>
     return
   }
 
-  for side in [-1, 1] if side == 1 or pose.arm == :down {
+  for side in [-1, 1] if side == 1 or has_both {
     <Coil d="M{side * 14}-42q{side * 14} 10 {side * 12} 29" width={9.0} color={top}/>
     <Ball x={side * 26} y={-10} rx={6} ry={6} color={skin}/>
   }
@@ -95,12 +96,35 @@ view RaisedArm(arm: Arm) {
   </g>
 }
 
+view Apron(facing: Direction) {
+  match facing {
+    :north => <Coil d="M-20-25q20 7 40 0M-7-10l7-12l7 12" width={4.5} color="#fffaf0"/>
+    :south => <Lump d="M-18-27q18 5 36 0l1 22q-19 7-38 0z" color="#fffaf0"/>
+    :east | :west => <Lump d="M3-26q9 1 17-2q4 11 3 22q-9 5-19 4z" color="#fffaf0"/>
+  }
+}
+
+// It's held out to one side, so that the head doesn't hide it from any direction.
+view Tray() {
+  <g class="tray">
+    <Coil d="M-12-40q-26 4-28-14" width={9.0} color={top}/>
+    <Ball x={-40} y={-56} rx={7} ry={5} color="#fffaf0"/>
+    <Ball x={-44} y={-63} rx={25} ry={8} color="#7d8b99"/>
+    <Ball x={-44} y={-65} rx={22} ry={5} color="#e4ecf2"/>
+    for x in [-55, -38] {
+      <Coil d="M{x}-66v-10" width={3.0} color="#fff"/>
+      <Lump d="M{x - 7}-91h14q1 16-7 16t-7-16z" color="#f5a623"/>
+      <Ball x={x} y={-91} rx={7} ry={3} color="#fff6d6"/>
+    }
+  </g>
+}
+
 view Neckwear(extra: Extra) {
   match extra {
     :pearls => for i in -2..=2 {
       <Ball x={i * 5} y={3 - i * i} rx={3} ry={3} color="#fffaf0"/>
     }
-    :bow_tie => <Lump d="M0 0l10-5q3 6 0 12l-10-4l-10 4q-3-6 0-12z" color="#fff6e6"/>
+    :bow_tie | :tray => <Lump d="M0 0l10-5q3 6 0 12l-10-4l-10 4q-3-6 0-12z" color="#fff6e6"/>
     else => {}
   }
 }

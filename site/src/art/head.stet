@@ -71,6 +71,11 @@ view Nape(style: Hair) {
 
 // The nose is to the right of the eye.
 view Eye(mood: Mood, glance: Int, has_lens: Bool) {
+  if mood == :aloof {
+    <Coil d="M-5 0q5 5 10 0M-5-8q4-4 8-2" width={2.4} color={ink}/>
+    return
+  }
+
   is_wide = mood is :frozen | :puzzled
 
   <Ball x={0} y={0} rx={6} ry={if is_wide { 8 } else { 7 }} color="#fff"/>
@@ -95,7 +100,7 @@ table brow(mood: Mood) -> Str {
 view Mouth(mood: Mood) {
   match mood {
     :calm => <Coil d="M-7 0q7 5 14 0" width={2.2} color={ink}/>
-    :shifty => <Coil d="M-6 3q6-3 12-1" width={2.2} color={ink}/>
+    :shifty | :aloof => <Coil d="M-6 3q6-3 12-1" width={2.2} color={ink}/>
     :mortified => <Coil d="M-8 3q2-4 4 0t4 0t4 0t4 0" width={2.0} color={ink}/>
     :puzzled => <ellipse cy="2" rx="3.5" ry="4" fill={ink}/>
     :frozen => <path
@@ -134,6 +139,7 @@ view HairBehind(style: Hair, is_profile: Bool) {
 view HairOnTop(style: Hair, gaze: Direction) {
   match style {
     :bun | :bob => <Lump d="M-27-1q-3-28 27-28q22 0 25 15q-14-1-20-6q-16 2-32 19z" color={hair}/>
+    :parting => <Lump d="M-27-3q-2-26 27-26t26 22q-18-2-26-15q-8 15-27 19z" color={hair}/>
     :quiff => {
       <Coil d="M-22-10q2-16 22-14t20-5" width={11.0} color={hair}/>
       <Coil d="M-11-26q14 0 21-8" width={8.0} color={hair}/>

@@ -1,10 +1,12 @@
-// The marks that explain a room. A gaze and a shuffle are drawn around a guest who is on (0, 0).
+// The marks that explain a room. A gaze, a shuffle and a heading are drawn around someone who is on
+// (0, 0).
 import ../rules/grid { Direction, Square }
 import ../rules/party { Guest, Party }
 import ./clay { Ball, Coil, Lump }
 import ./layout
 
 const arrow = "M-5 13q5 3 10 0v-11h7q2-1 0-4l-10-13q-2-2-4 0l-10 13q-2 3 0 4h7z"
+const tile = "M-13 13v-19l11-11q2-2 4 0l11 11v19q0 2-2 2h-22q-2 0-2-2z"
 
 fn degrees(direction: Direction) -> Int { Int(direction) * 90 }
 
@@ -42,6 +44,18 @@ pub view ShuffleMark(party: Party, guest: Guest) {
 fn beside(guest: Guest, way: Direction) -> Text {
   (x, y) = if way.dx != 0 { (way.dx * 34, 0) } else { (guest.facing.dx * -35, way.dy * 16 - 16) }
   "translate({x} {y}) rotate({degrees(way)})"
+}
+
+// Two white chevrons on a black tile, which is nothing like a guest's arrow. It's on the side that
+// the waiter is heading for, or else on the other side from his tray.
+pub view HeadingMark(way: Direction) {
+  (x, y) = if way.dx != 0 { (way.dx * 31, -6) } else { (34, way.dy * 14 - 20) }
+
+  <g class="heading" data-way={way.name} transform="translate({x} {y}) rotate({degrees(way)})">
+    <path class="edge" d={tile}/>
+    <Lump d={tile} color="#1c1922"/>
+    <Coil d="M-7-2l7-7l7 7M-7 9l7-7l7 7" width={3.6} color="#fff"/>
+  </g>
 }
 
 pub view Footprints(at: Square, is_covered: Bool) {

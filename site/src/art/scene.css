@@ -20,12 +20,16 @@
 .bumping { animation: bump 0.14s steps(2) }
 .sidling { animation: sidle 0.6s steps(2) }
 .advancing { animation: sidle 1s steps(3) }
+.gliding { animation: glide 0.6s steps(7) }
+.swiveling { animation: swivel 0.4s steps(3) }
 .squashing { animation: squash 0.42s steps(2) }
 .leaving { opacity: 0; animation: leave 0.8s steps(10) }
 
 @keyframes dim { from { opacity: 0 } }
 @keyframes chatter { 20%, 70% { opacity: 1 } to { translate: 0 -44px } }
 @keyframes hop { from { translate: var(--x) var(--y) } 50% { transform: translateY(-9px) scale(0.94, 1.06) } }
+@keyframes glide { from { translate: var(--x) var(--y) } }
+@keyframes swivel { from { scale: 0.4 1.1 } 60% { scale: 1.15 0.95 } }
 @keyframes bump { 50% { translate: calc(var(--x) / 7) calc(var(--y) / 7); scale: 1.1 0.9 } }
 
 @keyframes sidle {

@@ -31,6 +31,11 @@ pub view Scene(frame: Frame, paint: Literal, children: view()) {
         <marks.ShuffleMark party={party} guest={guest}/>
       </g>
     }
+    if party.waiter is some(waiter) {
+      <g class="route" transform={layout.stand_on(waiter.at)}>
+        <marks.HeadingMark way={waiter.heading}/>
+      </g>
+    }
     if frame.beat is :reply(i, :pause | :glance | :blush) { <Spotlight party={party} guest={i}/> }
   </g>
 }
@@ -59,8 +64,7 @@ view Sightlines(party: Party) {
 // Rows are drawn from the back, so that nearer things cover farther ones.
 view Occupants(frame: Frame) {
   room = frame.party.room
-  guests = List.filled_by(frame.party.guests.size, i => staging.guest(frame, i))
-  actors = (guests + [staging.you(frame)]).sorted_by(actor => actor.at.1)
+  actors = staging.everyone(frame).sorted_by(actor => actor.at.1)
 
   for row in 0..room.height {
     for piece in room.furniture if piece.at.y == row key piece.at.x {

@@ -1,16 +1,34 @@
 // Works out where everyone stands in a frame, and how.
-import ../rules/party { Party }
+import ../rules/party { Party, Waiter }
 import ../story/cast { Person }
 import ../story/film { Act, Frame }
 import ../story/pose { Arm, Mood, Pose }
 import ./layout
 
-pub type Motion = standing | hopping | sidling | bumping | squashing | advancing | leaving
+pub type Motion =
+  | standing
+  | hopping
+  | sidling
+  | bumping
+  | squashing
+  | advancing
+  | leaving
+  | gliding
+  | swiveling
 
 // The motion is between `at` and `other_end`, which is measured from it.
 pub data Actor { person: Person, pose: Pose, at: (Int, Int), other_end: (Int, Int), motion: Motion }
 
-pub fn you(frame: Frame) -> Actor {
+pub fn everyone(frame: Frame) -> List<Actor> {
+  var actors = List.filled_by(frame.party.guests.size, i => guest(frame, i))
+  if (frame.party.waiter, frame.earlier.waiter) is (some(now), some(earlier)) {
+    actors.push(waiter(frame, now, earlier))
+  }
+
+  actors + [you(frame)]
+}
+
+fn you(frame: Frame) -> Actor {
   party = frame.party
   at = layout.ground(party.you)
   motion: Motion = match frame.beat {
@@ -42,12 +60,30 @@ fn your_manner(frame: Frame) -> (Mood, Arm) {
     _ if frame.party.status is :cornered(_) => (:frozen, :wilting)
     :wave | :reply(_, :greeting | :pause) => (:delighted, :waving)
     _ if frame.party.is_all_pink() => (:delighted, :down)
-    :reply(_, _) => (:calm, :down)
+    :reply(_, _) | :serve | :stare(_) => (:calm, :down)
     else => (:shifty, :down)
   }
 }
 
-pub fn guest(frame: Frame, index: Int) -> Actor {
+fn waiter(frame: Frame, now: Waiter, earlier: Waiter) -> Actor {
+  at = layout.ground(now.at)
+  motion: Motion = match frame.beat {
+    :squash => :squashing
+    :step if now.at != earlier.at => :hopping
+    :serve => if now.at == earlier.at { :swiveling } else { :gliding }
+    else => :standing
+  }
+
+  Actor {
+    person: :waiter,
+    pose: Pose { facing: now.heading, mood: :aloof },
+    at,
+    other_end: offset(at, layout.ground(earlier.at)),
+    motion,
+  }
+}
+
+fn guest(frame: Frame, index: Int) -> Actor {
   at = place(frame.party, index)
   motion: Motion = match frame.beat {
     :squash => :squashing

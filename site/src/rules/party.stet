@@ -81,8 +81,6 @@ pub fn Party.guest_at(self, square: Square) -> Int? {
   @guests.find_where(guest => guest.at == square)
 }
 
-pub fn Party.has_waiter_at(self, square: Square) -> Bool { @waiter?.at == square }
-
 // Whether a guest or the waiter stands on a square that passes this test.
 fn Party.has_someone(self, is_wanted: fn(Square) -> Bool) -> Bool {
   @guests.any(guest => is_wanted(guest.at)) or (@waiter is some(waiter) and is_wanted(waiter.at))

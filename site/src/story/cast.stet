@@ -1,29 +1,37 @@
 // Who is at the party. None of this affects the rules.
+import ../rules/grid { Square }
+import ../rules/party { Party }
 import ../rules/room { Room }
 
-pub type Hair = bun | quiff | bob | curls | tufts | cap | party_hat
-pub type Extra = plain | glasses | moustache | pearls | bow_tie
+pub type Hair = bun | quiff | bob | curls | tufts | cap | party_hat | parting
+pub type Extra = plain | glasses | moustache | pearls | bow_tie | tray
 
 // No guest has any pink or red on them until they've been fooled.
 pub table Person | called: Str | skin: Literal | top: Literal | hair: Hair | hair_color: Literal
     | extra: Extra {
-  you     | "You"       | "#f0664e" | "#bf3a26" | :party_hat | "#5a3220" | :bow_tie
-  maureen | "Maureen"   | "#9fd0e8" | "#3f62b0" | :bun       | "#f3f0ea" | :pearls
-  clive   | "Clive"     | "#b9d875" | "#8a5a34" | :tufts     | "#6b625c" | :moustache
-  priya   | "Priya"     | "#f7cf5a" | "#23867c" | :bob       | "#2f2838" | :plain
-  desmond | "Desmond"   | "#7fcfb4" | "#e0a02c" | :quiff     | "#4a3020" | :glasses
-  bernie  | "Bernie"    | "#a9b4f0" | "#4f9445" | :curls     | "#e8862f" | :plain
-  keith   | "Keith"     | "#e8c070" | "#4a5a78" | :cap       | "#55763c" | :moustache
-  oona    | "Oona"      | "#8fd68c" | "#5a55a8" | :bun       | "#5a3220" | :glasses
-  femi    | "Femi"      | "#74b4e8" | "#f0c63e" | :curls     | "#2f2838" | :bow_tie
-  gwen    | "Gwen"      | "#c9dd8a" | "#2f7fb0" | :bob       | "#b8682c" | :pearls
-  vicar   | "The Vicar" | "#b7cbd6" | "#3b3645" | :tufts     | "#f3f0ea" | :glasses
-  tariq   | "Tariq"     | "#f2d98a" | "#6a8f3a" | :quiff     | "#2f2838" | :bow_tie
-  dot     | "Dot"       | "#8adadc" | "#c98a2c" | :cap       | "#3f62b0" | :pearls
+  you     | "You"        | "#f0664e" | "#bf3a26" | :party_hat | "#5a3220" | :bow_tie
+  maureen | "Maureen"    | "#9fd0e8" | "#3f62b0" | :bun       | "#f3f0ea" | :pearls
+  clive   | "Clive"      | "#b9d875" | "#8a5a34" | :tufts     | "#6b625c" | :moustache
+  priya   | "Priya"      | "#f7cf5a" | "#23867c" | :bob       | "#2f2838" | :plain
+  desmond | "Desmond"    | "#7fcfb4" | "#e0a02c" | :quiff     | "#4a3020" | :glasses
+  bernie  | "Bernie"     | "#a9b4f0" | "#4f9445" | :curls     | "#e8862f" | :plain
+  keith   | "Keith"      | "#e8c070" | "#4a5a78" | :cap       | "#55763c" | :moustache
+  oona    | "Oona"       | "#8fd68c" | "#5a55a8" | :bun       | "#5a3220" | :glasses
+  femi    | "Femi"       | "#74b4e8" | "#f0c63e" | :curls     | "#2f2838" | :bow_tie
+  gwen    | "Gwen"       | "#c9dd8a" | "#2f7fb0" | :bob       | "#b8682c" | :pearls
+  vicar   | "The Vicar"  | "#b7cbd6" | "#3b3645" | :tufts     | "#f3f0ea" | :glasses
+  tariq   | "Tariq"      | "#f2d98a" | "#6a8f3a" | :quiff     | "#2f2838" | :bow_tie
+  dot     | "Dot"        | "#8adadc" | "#c98a2c" | :cap       | "#3f62b0" | :pearls
+  waiter  | "The waiter" | "#d8d3c4" | "#26222c" | :parting   | "#26222c" | :tray
 }
 
 // Rooms start at different places in the guest list, so that the faces change.
 pub fn guest(room: Room, index: Int) -> Person {
-  guests = Person.all.filter(person => person != :you)
+  guests = Person.all.filter(person => person is not :you | :waiter)
   guests[(room.door * 5 + room.furniture.size + index) % guests.size]
+}
+
+// The guest or the waiter on this square.
+pub fn standing_on(party: Party, square: Square) -> Person? {
+  if party.waiter?.at == square { :waiter } else { guest(party.room, try party.guest_at(square)) }
 }

@@ -1,4 +1,4 @@
-// The twelve rooms of the evening. plan.stet explains their floor plans.
+// The rooms of the evening. plan.stet explains their floor plans.
 import ../rules/party { Party }
 import ../rules/plan
 import ../rules/puzzle { Puzzle }
@@ -184,6 +184,21 @@ pub const chapters: List<Chapter> = [
         .     .     .     v<    cake  >^    .
         .     .     <^    .     .     >v    .
         cat   .     .     you   .     .     punch
+        """,
+      door: 3,
+    ),
+  },
+  Chapter {
+    title: "The After-Party",
+    advice: "The waiter counts as someone behind. Whenever a guest is fooled, he goes one square the way his chevrons point.",
+    paint: "#27605c",
+    start: plan.party(
+      """
+        lamp  .     .     .     .
+        .     W>    .     .     .
+        .     .     ^>    .     you
+        .     <v    v<    .     .
+        .     .     .     .     .
         """,
       door: 3,
     ),

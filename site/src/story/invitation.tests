@@ -1,5 +1,5 @@
 import ../rules/grid { Direction, Square }
-import ../rules/party { Guest, Party }
+import ../rules/party { Guest, Party, Waiter }
 
 // The party as you first reach each square, and as you leave. This asks only the rules, and not the
 // code that plans a walk.
@@ -19,9 +19,11 @@ fn wanderings(start: Party) -> List<Party> {
 
 // Every position that you can be in as the last witness turns pink, with one wave for each.
 fn triumphs(start: Party) -> List<Party> {
-  var seen = Set<(Square, List<Guest>)>(), waiting: List<Party> = [start], found = List<Party>()
+  var seen = Set<(Square, List<Guest>, Waiter?)>()
+  var waiting: List<Party> = [start]
+  var found = List<Party>()
   while waiting.pop() is some(party) {
-    if not seen.add((party.you, party.guests)) { continue }
+    if not seen.add((party.you, party.guests, party.waiter)) { continue }
     if party.is_all_pink() { found.push(party) }
     for placed in wanderings(party) {
       for direction in Direction.all {
@@ -42,7 +44,7 @@ fn check_leaving(chosen: Invitation) {
 
 test "in whatever order you turn everyone pink, you can then leave" {
   set_time_limit(120s)
-  check_leaving(:room(each(1..=12)))
+  check_leaving(:room(each(1..=chapters.size)))
 }
 
 test "you can leave a seed's room in the same way" {

@@ -130,31 +130,31 @@ fn sign_off(frame: Frame, remark: Str) -> Text {
 }
 
 table excuse(person: Person) -> Str {
-  :maureen     => "was only checking her bun"
-  :clive       => "blames an old cricket injury"
-  :priya       => "asks if anyone else saw that moth"
-  :desmond     => "tries to hail a taxi, indoors"
-  :bernie      => "turns it into a sort of dance"
-  :keith       => "has a feel of the ceiling"
-  :oona        => "says that she's drying her nails"
-  :femi        => "decides to move abroad"
-  :gwen        => "reaches for a shelf that isn't there"
-  :vicar       => "passes it off as a blessing"
-  :tariq       => "is just looking for a signal"
-  :dot or :you => "will be thinking about this at 3 a.m. for years"
+  :maureen                => "was only checking her bun"
+  :clive                  => "blames an old cricket injury"
+  :priya                  => "asks if anyone else saw that moth"
+  :desmond                => "tries to hail a taxi, indoors"
+  :bernie                 => "turns it into a sort of dance"
+  :keith                  => "has a feel of the ceiling"
+  :oona                   => "says that she's drying her nails"
+  :femi                   => "decides to move abroad"
+  :gwen                   => "reaches for a shelf that isn't there"
+  :vicar                  => "passes it off as a blessing"
+  :tariq                  => "is just looking for a signal"
+  :dot or :you or :waiter => "will be thinking about this at 3 a.m. for years"
 }
 
 pub table small_talk(person: Person) -> Str {
-  :maureen     => "Now, have I told you about my other hip?"
-  :clive       => "Which way did you come? Oh, you never want to go that way."
-  :priya       => "I had the strangest dream. It's in four parts."
-  :desmond     => "It's less of a podcast, and more of a journey."
-  :bernie      => "You don't remember me, do you? Go on. Guess."
-  :keith       => "People think that all grout is the same."
-  :oona        => "There are only nine hundred photos. This is the airport."
-  :femi        => "The rules are simple, once you've learned the trading phase."
-  :gwen        => "My sourdough starter is called Alan."
-  :vicar       => "Just the person! It's about the roof."
-  :tariq       => "I don't like to bring up the marathon, but."
-  :dot or :you => "I won't keep you. It all began in 1974."
+  :maureen                => "Now, have I told you about my other hip?"
+  :clive                  => "Which way did you come? Oh, you never want to go that way."
+  :priya                  => "I had the strangest dream. It's in four parts."
+  :desmond                => "It's less of a podcast, and more of a journey."
+  :bernie                 => "You don't remember me, do you? Go on. Guess."
+  :keith                  => "People think that all grout is the same."
+  :oona                   => "There are only nine hundred photos. This is the airport."
+  :femi                   => "The rules are simple, once you've learned the trading phase."
+  :gwen                   => "My sourdough starter is called Alan."
+  :vicar                  => "Just the person! It's about the roof."
+  :tariq                  => "I don't like to bring up the marathon, but."
+  :dot or :you or :waiter => "I won't keep you. It all began in 1974."
 }

@@ -1,7 +1,7 @@
 // How a figure holds itself.
 import ../rules/grid { Direction }
 
-pub type Mood = calm | shifty | delighted | frozen | puzzled | mortified | talking
+pub type Mood = calm | shifty | delighted | frozen | puzzled | mortified | talking | aloof
 pub type Arm = down | waving | stuck | wilting
 
 pub data Pose {

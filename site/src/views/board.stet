@@ -5,6 +5,7 @@ import ../art/scene { Scene }
 import ../rules/grid { Square }
 import ../rules/party { Party }
 import ../session
+import ../story/cast
 import ../story/narrator
 
 pub view Board() {
@@ -55,9 +56,11 @@ view Target(party: Party, square: Square) {
       height={layout.square_depth}
       rx="10"
     />
-    if party.guest_at(square) is some(i) {
+    if cast.standing_on(party, square) is not none {
       // A head overlaps the square behind, and a click there is meant for its owner.
       <circle cy="-68" r="28" transform={layout.stand_on(square)}/>
+    }
+    if party.guest_at(square) is some(i) {
       <ellipse
         class="landing"
         visibility={

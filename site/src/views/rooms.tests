@@ -33,7 +33,7 @@ test "the whole evening can be played, and every guest goes where their arrow po
 
   expect tab.is_visible("That's the whole party. Nobody will ever speak of it again.")
   tab.click("Rooms")
-  expect tab.count(css(".rooms .star")) == 12
+  expect tab.count(css(".rooms .star")) == 13
 }
 
 const through_the_hall =
@@ -48,7 +48,7 @@ test "the best result is kept, and the next visit starts in the next room" {
   }
 
   tab.reload()
-  expect tab.is_visible("Room 2 of 12")
+  expect tab.is_visible("Room 2 of 13")
   tab.click("Rooms")
   expect tab.texts(css(".rooms small"))[..2] == ["19 turns", "4 guests"]
 }
@@ -85,14 +85,14 @@ test "leaving in the middle of a pause leaves it behind, and Back returns" {
   tab.click("Rooms")
   tab.click(css(".rooms a", showing: "The Buffet"))
   wait(10s)
-  expect tab.is_visible("Room 3 of 12") and tab.count(css("dialog")) == 0
+  expect tab.is_visible("Room 3 of 13") and tab.count(css("dialog")) == 0
   expect remark(tab) == "Everybody saw." and tab.is_disabled("Undo")
   tab.back()
-  expect tab.is_visible("Room 1 of 12")
+  expect tab.is_visible("Room 1 of 13")
 }
 
 test "an address with no such room leads to the first" {
-  expect open_tab("/?room={each("0", "13", "-1", "attic", "")}").is_visible("Room 1 of 12")
+  expect open_tab("/?room={each("0", "14", "-1", "attic", "")}").is_visible("Room 1 of 13")
 }
 
 test "choosing the room that you're in starts it over, which can be undone" {
@@ -121,7 +121,7 @@ test "Back returns to the room that you finished, though its address didn't name
   press_each(tab, through_the_hall)
   tab.click("Next room")
   tab.back()
-  expect tab.is_visible("Room 1 of 12")
+  expect tab.is_visible("Room 1 of 13")
 }
 
 fn ask_for(tab: BrowserTab, chosen: Invitation) {

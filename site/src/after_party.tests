@@ -1,0 +1,64 @@
+// The waiter and the nosy guests, as the page shows them. story/evening.stet has the rooms' plans.
+import test_tabs { css, wait }
+import ./helpers { click_each, label_of, open_quietly, press_each, remark, square_of, waiter_shown }
+import ./rules/grid { Square }
+import ./rules/party { Waiter }
+import ./rules/plan
+
+with test_tabs
+
+test "the waiter walks on after each shuffle, and is enough to fool a guest" {
+  tab = open_quietly("/?room=13")
+  expect tab.is_visible("3 witnesses to go") and waiter_shown(tab) == "B2 east"
+  click_each(tab, "C1 C3")
+  expect label_of(tab, "D3").starts_with("D3: Bernie, pink") and waiter_shown(tab) == "C2 east"
+  click_each(tab, "C5 C4")
+  expect label_of(tab, "D4").starts_with("D4: Oona, pink") and waiter_shown(tab) == "D2 east"
+  click_each(tab, "A4 B4")
+  expect label_of(tab, "B5").starts_with("B5: Keith, pink") and waiter_shown(tab) == "E2 east"
+  expect remark(tab) == "The waiter glides right. That's everyone. Head for the door."
+  tab.click("The door")
+  wait(10s)
+  expect tab.texts(css(".ending p")) == ["Out in 25 turns. Everybody waved exactly once."]
+}
+
+test "standing in the waiter's way turns him round, and hints and undo allow for that" {
+  tab = open_quietly("/?room=13")
+  click_each(tab, "C2 C3")
+  expect square_of(tab, "bernie") == (3, 2) and waiter_shown(tab) == "B2 west"
+  tab.click("Hint")
+  expect remark(tab).starts_with("There's no way out from here")
+  press_each(tab, "z")
+  expect waiter_shown(tab) == "B2 east" and label_of(tab, "B2") == "B2: the waiter, heading right"
+  expect label_of(tab, "C3") == "C3: Bernie, faces up, shuffles right"
+  tab.click("Hint")
+  expect remark(tab) == "Stand on the footprints at C1, and wave at Bernie."
+}
+
+test "a wave at the waiter takes a turn, and a bump takes none" {
+  tab = open_quietly("/?room=13")
+  click_each(tab, "B2")
+  expect remark(tab) == "The waiter isn't in your row or column."
+  click_each(tab, "C1 C3 {each("C4", "C2")}")
+  expect remark(tab) == "The waiter ignores you. Nobody has ever caught his eye."
+  expect tab.is_visible("6 turns") and tab.count(css(".ending")) == 0
+  expect ["bernie", "keith", "oona"].map(who => square_of(tab, who)) == [(3, 2), (1, 3), (2, 3)]
+  press_each(tab, "down")
+  expect tab.is_visible("6 turns") and square_of(tab, "you") == (2, 0)
+  expect waiter_shown(tab) == "C2 east"
+}
+
+test "once every guest is pink, the waiter changes places with you and keeps his heading" {
+  tab = open_quietly("/?room=13")
+  click_each(tab, "C1 C3 C5 C4 A4 B4")
+  press_each(tab, "up up right right right right")
+  expect square_of(tab, "you") == (4, 1) and tab.is_visible("24 turns")
+  expect waiter_shown(tab) == "D2 east"
+}
+
+test "a guest gets a square that the waiter was heading for too" {
+  start = plan.party("lamp . you . .\n. . . Wv .\n. . ^> . .\n. <v v< . .\n. . . . .", door: 3)
+  after = start.after([:wave(:south)])
+  expect start.shuffle(start.guests[0]) == :east and after.guests[0].at.label() == "D3"
+  expect after.waiter == Waiter { at: Square(3, 1), heading: :north }
+}

@@ -1,7 +1,9 @@
 // The waiter and the nosy guests, as the page shows them. story/evening.stet has the rooms' plans.
-import test_tabs { css, wait }
-import ./helpers { click_each, label_of, open_quietly, press_each, remark, square_of, waiter_shown }
-import ./rules/grid { Square }
+import test_tabs { BrowserTab, css, wait }
+import ./helpers {
+  arrows, click_each, label_of, open_quietly, press_each, remark, square_of, waiter_shown,
+}
+import ./rules/grid { Direction, Square }
 import ./rules/party { Waiter }
 import ./rules/plan
 
@@ -20,6 +22,8 @@ test "the waiter walks on after each shuffle, and is enough to fool a guest" {
   tab.click("The door")
   wait(10s)
   expect tab.texts(css(".ending p")) == ["Out in 25 turns. Everybody waved exactly once."]
+  tab.click("Next room")
+  expect tab.is_visible("Room 14 of 18")
 }
 
 test "standing in the waiter's way turns him round, and hints and undo allow for that" {
@@ -61,4 +65,43 @@ test "a guest gets a square that the waiter was heading for too" {
   after = start.after([:wave(:south)])
   expect start.shuffle(start.guests[0]) == :east and after.guests[0].at.label() == "D3"
   expect after.waiter == Waiter { at: Square(3, 1), heading: :north }
+}
+
+// The way that the nosy guest in room 15 is drawn facing, and the way of their arrow.
+fn nosy_shown(tab: BrowserTab) -> Text {
+  gaze = tab.attribute(css("[data-person=maureen] .figure"), "data-gaze") else "missing"
+  "{gaze}/{arrows(tab)[1]}"
+}
+
+test "a nosy guest turns to stare, arrow and all, and can then be fooled from that side" {
+  tab = open_quietly("/?room=15")
+  expect tab.count(css(".actor .opera-glasses")) == 1
+  expect tab.count(css("[data-person=maureen] .opera-glasses")) == 1
+  click_each(tab, "F4 E4")
+  expect square_of(tab, "priya") == (4, 2) and nosy_shown(tab) == "east/south"
+  expect remark(tab) == "Maureen turns to stare at Priya."
+  expect label_of(tab, "C3") == "C3: Maureen, nosy, faces right, shuffles down"
+  press_each(tab, "z")
+  expect nosy_shown(tab) == "north/east"
+  click_each(tab, "E4 D3 C3 A4 B4 A3 B3")
+  tab.click("The door")
+  wait(10s)
+  expect tab.texts(css(".ending p")) == ["Out in 26 turns. Everybody waved exactly once."]
+}
+
+test "a cake doesn't block a stare, but a bookcase does, and so does the waiter where he ends up" {
+  (d2, d3, facing) = each(
+    (".", "cake", Direction.east),
+    (".", "books", Direction.north),
+    ("Wv", ".", Direction.north),
+    (".", "W^", Direction.east),
+  )
+  start = plan.party("""
+    lamp . . . . .
+    . . . {d2} . .
+    . <^ ^>? {d3} . .
+    . <^ . . >^ you
+    . . . . . .
+    """)
+  expect start.after([:wave(:west)]).guests[1].facing == facing
 }

@@ -83,9 +83,9 @@ test "random clicks don't break the page" {
   open_quietly("/?room=5").run_random_steps(80)
 }
 
-test "the largest room fits a phone, and a small laptop" {
+test "the largest and the squarest rooms fit a phone, and a small laptop" {
   (width, height) = each((360, 740), (1280, 720))
-  tab = open_tab("/?room=12")
+  tab = open_tab("/?room={each(12, 13, 18)}")
   tab.resize(width, height)
   expect not tab.overflows_horizontally(css("html"))
   controls = tab.bounding_box(css(".controls"))

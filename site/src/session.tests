@@ -2,7 +2,8 @@
 import random
 import test_tabs { BrowserTab, css, wait }
 import ./helpers {
-  arrows, click_each, is_pink, open_quietly, press_each, square_of, square_under, way_of,
+  arrows, click_each, is_pink, open_quietly, press_each, square_of, square_under, waiter_shown,
+  way_of,
 }
 import ./story/cast
 
@@ -13,6 +14,7 @@ data Visited { party: Party, heading: Direction = :south, turns: Int = 0 }
 fn check_picture(tab: BrowserTab, party: Party) {
   expect square_of(tab, "you") == (party.you.x, party.you.y)
   expect tab.is_visible(css(".ending")) == (party.status != :mingling)
+  expect waiter_shown(tab) == party.waiter.map(it => "{it.at.label()} {it.heading.name}")
   if party.status != :mingling { return }
 
   expect arrows(tab) == party.guests.map(guest => "{party.shuffle(guest)?.name else "nowhere"}")
@@ -20,11 +22,13 @@ fn check_picture(tab: BrowserTab, party: Party) {
     who = cast.guest(party.room, i).name
     expect square_of(tab, who) == (guest.at.x, guest.at.y) and is_pink(tab, who) == guest.is_pink
     expect tab.attribute(css("[data-person={who}] .figure"), "data-gaze") == guest.facing.name
+    expect (tab.count(css("[data-person={who}] .opera-glasses")) == 1) == guest.is_nosy
     expect square_under(tab, "[data-guest='{i}']") == (guest.at.x, guest.at.y)
 
     favored = guest.facing.turned(guest.favors)
     dotted = "[data-guest='{i}'] .blocked"
-    if party.guest_at(guest.at.next(favored)) is none {
+    if party.guest_at(guest.at.next(favored)) is none
+        and party.waiter?.at != guest.at.next(favored) {
       expect tab.count(css(dotted)) == 0
     } else {
       expect way_of(tab, dotted) == favored.name
@@ -112,6 +116,7 @@ test "whatever you do, the picture shows the position, and even a pink guest fol
     (Invitation.room(5), 1),
     (Invitation.room(9), 2),
     (Invitation.gatecrash("trifle", :lively), 3),
+    (Invitation.room(17), 4),
   )
   var rng = random.new(seed)
   var player = Player {

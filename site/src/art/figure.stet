@@ -34,7 +34,7 @@ pub view Figure(person: Person, pose: Pose) {
     </g>
     <g transform="translate({pose.gaze().dx * 3} -67)">
       <g class="head" style.animation-delay="{Int(person) * -730}ms">
-        <Head person={person} gaze={pose.gaze()} mood={pose.mood}/>
+        <Head person={person} gaze={pose.gaze()} mood={pose.mood} is_nosy={pose.is_nosy}/>
         if pose.mood == :frozen {
           <g class="sweat"><Lump d="M-24-22q-9 13 0 14q9-1 0-14z" color="#d8f3ff"/></g>
         }
@@ -107,14 +107,14 @@ view Apron(facing: Direction) {
 // It's held out to one side, so that the head doesn't hide it from any direction.
 view Tray() {
   <g class="tray">
-    <Coil d="M-12-40q-26 4-28-14" width={9.0} color={top}/>
-    <Ball x={-40} y={-56} rx={7} ry={5} color="#fffaf0"/>
-    <Ball x={-44} y={-63} rx={25} ry={8} color="#7d8b99"/>
-    <Ball x={-44} y={-65} rx={22} ry={5} color="#e4ecf2"/>
-    for x in [-55, -38] {
-      <Coil d="M{x}-66v-10" width={3.0} color="#fff"/>
-      <Lump d="M{x - 7}-91h14q1 16-7 16t-7-16z" color="#f5a623"/>
-      <Ball x={x} y={-91} rx={7} ry={3} color="#fff6d6"/>
+    <Coil d="M-12-40q-20 20-24 4" width={9.0} color={top}/>
+    <Ball x={-36} y={-37} rx={7} ry={5} color="#fffaf0"/>
+    <Ball x={-38} y={-44} rx={22} ry={8} color="#7d8b99"/>
+    <Ball x={-38} y={-46} rx={19} ry={5} color="#e4ecf2"/>
+    for x in [-50, -36] {
+      <Coil d="M{x}-47v-8" width={3.0} color="#fff"/>
+      <Lump d="M{x - 7}-70h14q1 16-7 16t-7-16z" color="#f5a623"/>
+      <Ball x={x} y={-70} rx={7} ry={3} color="#fff6d6"/>
     }
   </g>
 }
@@ -133,11 +133,12 @@ view Neckwear(extra: Extra) {
 pub view Portrait(person: Person, pose: Pose) {
   <svg
     viewBox="-38 -44 76 76"
+    overflow="visible"
     aria-hidden="true"
     style.--skin={skin_color(person, pose)}
     style.--hair={person.hair_color}
   >
-    <Head person={person} gaze={pose.gaze()} mood={pose.mood}/>
+    <Head person={person} gaze={pose.gaze()} mood={pose.mood} is_nosy={pose.is_nosy}/>
   </svg>
 }
 

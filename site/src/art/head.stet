@@ -7,9 +7,12 @@ import ./clay { Ball, Coil, Groove, Lump, Thumbprint }
 const skin: Literal = "var(--skin)"
 const hair: Literal = "var(--hair)"
 const ink: Literal = "#35202c"
+const brass: Literal = "#f2b01e"
+const plum: Literal = "#7a34d0"
 
-pub view Head(person: Person, gaze: Direction, mood: Mood) {
+pub view Head(person: Person, gaze: Direction, mood: Mood, is_nosy: Bool) {
   <g transform={if gaze == :west { "scale(-1 1)" }}>
+    if is_nosy { <Plume/> }
     <HairBehind style={person.hair} is_profile={gaze.dx != 0}/>
     if gaze.dx == 0 {
       for x in [-26, 26] { <Ball x={x} y={2} rx={5} ry={7} color={skin}/> }
@@ -21,7 +24,44 @@ pub view Head(person: Person, gaze: Direction, mood: Mood) {
       :north => <Nape style={person.hair}/>
     }
     <HairOnTop style={person.hair} gaze={gaze}/>
+    if is_nosy { <g class="opera-glasses"><OperaGlasses gaze={gaze}/></g> }
   </g>
+}
+
+// This marks out a nosy guest even when they're too small for their glasses to be seen.
+view Plume() {
+  for tilt in [-72, -16, -44] {
+    <g transform="translate(-12 -17) rotate({tilt})">
+      <Lump d="M0 0q-17-26-3-41q19 8 3 41z" color={plum}/>
+      <Groove d="M0-8q2-14-2-27"/>
+    </g>
+  }
+}
+
+view OperaGlasses(gaze: Direction) {
+  match gaze {
+    :south => <Lenses/>
+    // From behind, they're held out where the head won't hide them.
+    :north => <g transform="translate(30 -22) scale(0.8) rotate(20)"><Lenses/></g>
+    :east | :west => {
+      <Coil d="M30-2l-3 36" width={4.0} color={brass}/>
+      <Ball x={27} y={32} rx={6} ry={6} color={skin}/>
+      for y in [-15, -5] {
+        <Lump d="M17 {y - 4}l25-5v18l-25-5z" color={ink}/>
+        <Ball x={42} y={y} rx={6} ry={10} color={brass}/>
+        <Ball x={43} y={y} rx={3} ry={6} color="#d8f3ff"/>
+      }
+    }
+  }
+}
+
+view Lenses() {
+  <Coil d="M22 0l5 32" width={4.0} color={brass}/>
+  <Ball x={27} y={31} rx={6} ry={6} color={skin}/>
+  for x in [-11, 11] {
+    <circle cx={x} cy="-5" r="11" fill="#d8f3ff70" stroke={ink} stroke-width="7"/>
+    <Coil d="M{x} -16a11 11 0 1 0 0.1 0" width={4.5} color={brass}/>
+  }
 }
 
 view Face(person: Person, mood: Mood) {

@@ -15,6 +15,14 @@ pub view Miniature(party: Party, paint: Literal, is_pink: Bool) {
     for i, guest in party.guests key i {
       color: Literal = if is_pink { "#f0609b" } else { cast.guest(party.room, i).top }
       <Ball x={guest.at.x * 20 + 10} y={guest.at.y * 18 + 8} rx={7} ry={7} color={color}/>
+      for x in [6, 14] if guest.is_nosy {
+        <Ball x={guest.at.x * 20 + x} y={guest.at.y * 18 + 7} rx={4} ry={4} color="#ffe36b"/>
+      }
+    }
+    if party.waiter is some(waiter) {
+      (x, y) = (waiter.at.x * 20 + 10, waiter.at.y * 18 + 8)
+      <Ball x={x} y={y} rx={7} ry={7} color={cast.Person.waiter.top}/>
+      <Ball x={x} y={y - 6} rx={9} ry={3} color="#e4ecf2"/>
     }
   </svg>
 }

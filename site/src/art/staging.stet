@@ -89,6 +89,7 @@ fn guest(frame: Frame, index: Int) -> Actor {
     :squash => :squashing
     :step if at != place(frame.earlier, index) => :hopping
     :reply(i, :shuffle) if i == index => :sidling
+    :stare(_) if frame.is_turning(index) => :swiveling
     :approach if frame.party.status == :cornered(index) => :advancing
     else => :standing
   }
@@ -103,21 +104,21 @@ fn guest(frame: Frame, index: Int) -> Actor {
 }
 
 fn guest_pose(frame: Frame, index: Int) -> Pose {
-  facing = frame.party.guests[index].facing
-  is_pink = frame.party.guests[index].is_pink
-  if frame.party.status == :cornered(index) { return Pose { facing, mood: :talking, is_pink } }
+  at_ease = Pose.at_ease(frame.party.guests[index])
+  if frame.party.status == :cornered(index) { return Pose { ..at_ease, mood: :talking } }
+  if frame.is_turning(index) { return Pose { ..at_ease, mood: :puzzled } }
   if frame.beat is :reply(i, act) and i == index {
     (mood, arm) = manner(act)
     return Pose {
-      facing,
+      ..at_ease,
       mood,
       arm,
       looks_behind: act == :glance,
-      is_pink: is_pink or act == :blush,
+      is_pink: at_ease.is_pink or act == :blush,
     }
   }
 
-  Pose.at_ease(facing, is_pink)
+  at_ease
 }
 
 table manner(act: Act) -> (Mood, Arm) {

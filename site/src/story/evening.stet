@@ -190,7 +190,7 @@ pub const chapters: List<Chapter> = [
   },
   Chapter {
     title: "The After-Party",
-    advice: "The waiter counts as someone behind. Whenever a guest is fooled, he goes one square the way his chevrons point.",
+    advice: "The waiter counts as someone behind. Fool a guest, and he follows his chevrons one square.",
     paint: "#27605c",
     start: plan.party(
       """
@@ -201,6 +201,82 @@ pub const chapters: List<Chapter> = [
         .     .     .     .     .
         """,
       door: 3,
+    ),
+  },
+  Chapter {
+    title: "The Wine Cellar",
+    advice: "If anything is in the waiter's way, he turns right round instead. That includes you.",
+    paint: "#6d4a3c",
+    start: plan.party(
+      """
+        plant .     .     .     .     books
+        .     ^<    .     .     .     .
+        .     .     .     ^<    >^    .
+        .     <v    .     v>    .     .
+        you   .     W>    .     .     punch
+        """,
+      door: 2,
+    ),
+  },
+  Chapter {
+    title: "The Landing",
+    advice: "A nosy guest has opera glasses, and turns to face anyone you fool who shuffles into view.",
+    paint: "#8a8a3c",
+    start: plan.party(
+      """
+        lamp  .     .     .     .     .
+        you   .     .     .     .     .
+        .     <^    ^>?   .     .     .
+        .     <^    .     .     >^    .
+        .     .     .     .     .     .
+        """,
+      door: 2,
+    ),
+  },
+  Chapter {
+    title: "The Gallery",
+    advice: "A nosy guest's arrow turns with them. Give them something to look at, or make sure that they miss it.",
+    paint: "#46688f",
+    start: plan.party(
+      """
+        lamp  .     .     .     .     plant
+        .     .     ^<    >^    .     .
+        .     .     <v?   cake  .     .
+        .     <^    ^<?   v<    .     .
+        cat   .     .     .     .     you
+        """,
+      door: 1,
+    ),
+  },
+  Chapter {
+    title: "The Midnight Feast",
+    advice: "First the shuffle, then the waiter, and then the stares. Nobody can see through a waiter.",
+    paint: "#2c4a6e",
+    start: plan.party(
+      """
+        books .     .     .     .     .     lamp
+        .     <^    .     .     >v    Wv    .
+        .     <v    .     music ^<?   >^    .
+        .     <^    .     ^<?   .     .     .
+        .     you   .     .     .     .     cat
+        """,
+      door: 3,
+    ),
+  },
+  Chapter {
+    title: "Carriages at Dawn",
+    advice: "Ten witnesses, three pairs of opera glasses and a waiter. Your taxi left hours ago.",
+    paint: "#c9803f",
+    start: plan.party(
+      """
+        plant .     .     .     .     .     lamp
+        .     ^<    v<?   .     .     .     .
+        .     <^    punch .     .     >^    .
+        .     v<    v<?   .     cat   >^?   W^
+        .     .     v<    .     .     >v    .
+        music .     .     you   <v    .     cake
+        """,
+      door: 4,
     ),
   },
 ]

@@ -1,5 +1,7 @@
 import ../rules/grid { Direction, Square }
 import ../rules/party { Guest, Party, Waiter }
+import ../rules/plan
+import ../rules/room { Piece }
 
 // The party as you first reach each square, and as you leave. This asks only the rules, and not the
 // code that plans a walk.
@@ -17,8 +19,27 @@ fn wanderings(start: Party) -> List<Party> {
   found
 }
 
+// Fools a guest as if the waiter couldn't move. He's headed at whatever will stop him, and a cake
+// is put there for the moment if nothing would.
+fn wave_past_statue(party: Party, direction: Direction) -> Party {
+  waiter = party.waiter else panic("this room has no waiter")
+  landings = party.after_one(:wave(direction)).guests.map(guest => guest.at)
+  for heading in Direction.all {
+    var room = copy party.room
+    if not landings.has(waiter.at.next(heading)) and party.you != waiter.at.next(heading) {
+      room.furniture.push(Piece { kind: :cake, at: waiter.at.next(heading) })
+    }
+
+    stopped = Party.of(room, party.you, party.guests, Waiter { ..waiter, heading }) else continue
+    guests = stopped.after_one(:wave(direction)).guests
+    return Party.of(party.room, party.you, guests, waiter) else panic("his square was taken")
+  }
+
+  panic("only the fooled guest's square can't take a cake")
+}
+
 // Every position that you can be in as the last witness turns pink, with one wave for each.
-fn triumphs(start: Party) -> List<Party> {
+fn triumphs(start: Party, is_waiter_still: Bool = false) -> List<Party> {
   var seen = Set<(Square, List<Guest>, Waiter?)>()
   var waiting: List<Party> = [start]
   var found = List<Party>()
@@ -28,7 +49,8 @@ fn triumphs(start: Party) -> List<Party> {
     for placed in wanderings(party) {
       for direction in Direction.all {
         next = placed.after_one(:wave(direction))
-        if next.witness_count() < party.witness_count() { waiting.push(next) }
+        if next.witness_count() == party.witness_count() { continue }
+        waiting.push(if is_waiter_still { wave_past_statue(placed, direction) } else { next })
       }
     }
   }
@@ -50,6 +72,20 @@ test "in whatever order you turn everyone pink, you can then leave" {
 test "you can leave a seed's room in the same way" {
   set_time_limit(120s)
   check_leaving(:gatecrash("olive {each(0..10)}", each(Crowd.all)))
+}
+
+test "no room with a waiter could earn its star if he stood still" {
+  set_time_limit(120s)
+  expect triumphs(chapters[each(13, 14, 17, 18) - 1].start, is_waiter_still: true).is_empty()
+  expect not triumphs(plan.party("you <^ . Wv\n. . . ."), is_waiter_still: true).is_empty()
+}
+
+test "no room with nosy guests could earn its star if they never turned" {
+  set_time_limit(120s)
+  start = chapters[each(15..=18) - 1].start
+  guests = start.guests.map(guest => Guest { ..guest, is_nosy: false })
+  incurious = Party.of(start.room, start.you, guests, start.waiter) else panic("nobody has moved")
+  expect triumphs(incurious).is_empty()
 }
 
 test "a link keeps its seed as it was spelled, and so keeps its room" {

@@ -1,5 +1,6 @@
 // How a figure holds itself.
 import ../rules/grid { Direction }
+import ../rules/party { Guest }
 
 pub type Mood = calm | shifty | delighted | frozen | puzzled | mortified | talking | aloof
 pub type Arm = down | waving | stuck | wilting
@@ -10,10 +11,12 @@ pub data Pose {
   arm: Arm = :down,
   looks_behind: Bool = false,
   is_pink: Bool = false,
+  is_nosy: Bool = false,
 }
 
-pub fn Pose.at_ease(facing: Direction, is_pink: Bool) -> Pose {
-  Pose { facing, mood: if is_pink { :mortified } else { :calm }, is_pink }
+pub fn Pose.at_ease(guest: Guest) -> Pose {
+  Guest { facing, is_pink, is_nosy, .. } = guest
+  Pose { facing, mood: if is_pink { :mortified } else { :calm }, is_pink, is_nosy }
 }
 
 pub fn Pose.gaze(self) -> Direction {

@@ -15,3 +15,6 @@
   .target:hover rect { fill: #ffffff30 }
   .target:hover .landing { fill: #ee3f8630; stroke: #ee3f86 }
 }
+
+/* A room that's as deep as it's wide would otherwise push the buttons off a phone's screen. */
+@media (width < 52rem) and (orientation: portrait) { .board { max-height: 103vw } }

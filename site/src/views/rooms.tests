@@ -19,9 +19,10 @@ fn wave_and_check_arrows(tab: BrowserTab, wave: Move, people: [cast.Person]) {
 }
 
 test "the whole evening can be played, and every guest goes where their arrow pointed" {
-  set_time_limit(300s)
+  set_time_limit(600s)
   tab = open_quietly("/")
   for n, chapter in evening.chapters {
+    expect not tab.is_visible("That's the whole party. Nobody will ever speak of it again.")
     if n > 0 { tab.click("Next room") }
     expect tab.texts(css("hgroup h2")) == [chapter.title]
     party = chapter.start
@@ -33,7 +34,7 @@ test "the whole evening can be played, and every guest goes where their arrow po
 
   expect tab.is_visible("That's the whole party. Nobody will ever speak of it again.")
   tab.click("Rooms")
-  expect tab.count(css(".rooms .star")) == 13
+  expect tab.count(css(".rooms .star")) == 18
 }
 
 const through_the_hall =
@@ -48,9 +49,40 @@ test "the best result is kept, and the next visit starts in the next room" {
   }
 
   tab.reload()
-  expect tab.is_visible("Room 2 of 13")
+  expect tab.is_visible("Room 2 of 18")
   tab.click("Rooms")
   expect tab.texts(css(".rooms small"))[..2] == ["19 turns", "4 guests"]
+}
+
+// As the page saved them when it had twelve rooms. Each took 100 turns more than its number.
+fn open_with_results(address: Str, rooms: [Int]) -> BrowserTab {
+  results = rooms.map(room => "[{room},\{\"has_star\":true,\"turns\":{100 + room}}]")
+  tab = open_quietly("/")
+  tab.store(:local, "everybody-waves-once.results", "\{\"by_room\":[{results.join(",")}]}")
+  tab.visit(address)
+  tab.reload()
+  tab
+}
+
+test "someone who finished the first twelve rooms comes back to the thirteenth" {
+  tab = open_with_results("/", List.filled_by(12, i => i + 1))
+  expect tab.is_visible("Room 13 of 18")
+  play(tab, evening.chapters[12].puzzle().solution)
+  tab.reload()
+  tab.click("Rooms")
+  expect tab.texts(css(".rooms small"))
+    == List.filled_by(12, i => "{101 + i} turns")
+      + ["25 turns", "5 guests", "4 guests", "6 guests", "7 guests", "10 guests"]
+  expect tab.count(css(".rooms .star")) == 13
+}
+
+test "Next room goes back to a skipped room only after the last" {
+  set_time_limit(120s)
+  (room, next) = each((12, 13), (18, 3))
+  tab = open_with_results("/?room={room}", [1, 2, 13])
+  play(tab, evening.chapters[room - 1].puzzle().solution)
+  tab.click("Next room")
+  expect tab.is_visible("Room {next} of 18")
 }
 
 test "fooling someone twice costs the star, and a slower game with a star replaces that result" {
@@ -85,14 +117,14 @@ test "leaving in the middle of a pause leaves it behind, and Back returns" {
   tab.click("Rooms")
   tab.click(css(".rooms a", showing: "The Buffet"))
   wait(10s)
-  expect tab.is_visible("Room 3 of 13") and tab.count(css("dialog")) == 0
+  expect tab.is_visible("Room 3 of 18") and tab.count(css("dialog")) == 0
   expect remark(tab) == "Everybody saw." and tab.is_disabled("Undo")
   tab.back()
-  expect tab.is_visible("Room 1 of 13")
+  expect tab.is_visible("Room 1 of 18")
 }
 
 test "an address with no such room leads to the first" {
-  expect open_tab("/?room={each("0", "14", "-1", "attic", "")}").is_visible("Room 1 of 13")
+  expect open_tab("/?room={each("0", "19", "-1", "attic", "")}").is_visible("Room 1 of 18")
 }
 
 test "choosing the room that you're in starts it over, which can be undone" {
@@ -121,7 +153,7 @@ test "Back returns to the room that you finished, though its address didn't name
   press_each(tab, through_the_hall)
   tab.click("Next room")
   tab.back()
-  expect tab.is_visible("Room 1 of 13")
+  expect tab.is_visible("Room 1 of 18")
 }
 
 fn ask_for(tab: BrowserTab, chosen: Invitation) {

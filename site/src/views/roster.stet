@@ -19,7 +19,7 @@ pub view Roster(party: Party) {
       for i, guest in party.guests key i {
         person = cast.guest(party.room, i)
         <li class.pink={guest.is_pink}>
-          <Portrait person={person} pose={Pose.at_ease(:south, guest.is_pink)}/>
+          <Portrait person={person} pose={Pose { ..Pose.at_ease(guest), facing: :south }}/>
           {person.called}
         </li>
       }

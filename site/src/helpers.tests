@@ -87,3 +87,16 @@ pub fn waiter_shown(tab: BrowserTab) -> Text? {
 
 // What a screen reader says of a square.
 pub fn label_of(tab: BrowserTab, square: Str) -> Text { tab.name_of(css("[data-square={square}]")) }
+
+pub fn follow_hint(tab: BrowserTab) {
+  tab.press("h")
+  hint = remark(tab)
+  if hint.strip_prefix("Stand on the footprints at ") is some(rest) {
+    click_each(tab, rest.first_bytes(2))
+  }
+
+  name = tab.texts(css(".roster li")).first_where(it => hint.contains(it))
+    else panic("the hint names nobody")
+  tab.click(css(".target[aria-label*='{name}']"))
+  wait(10s)
+}

@@ -4,7 +4,7 @@
 import fnv
 import random
 import ./grid { Direction, Hand, Square }
-import ./party { Guest, Party }
+import ./party { Guest, Party, Waiter }
 import ./plan
 import ./puzzle { Puzzle }
 import ./room { Furniture, Piece, Room }
@@ -15,19 +15,30 @@ pub table Crowd | label: Str | guests: Int | width: Int | height: Int | pieces: 
   cosy          | "Cosy"     | 4           | 5          | 4           | 2
   lively        | "Lively"   | 6           | 6          | 5           | 4
   heaving       | "Heaving"  | 8           | 7          | 5           | 5
+  late          | "Late"     | 6           | 6          | 5           | 3
 }
 
 const max_drafts = 1000
 const rooms_to_compare = 8
+const castings_to_try = 30
+
+const spare_late_room = """
+  .     .     .     .     .     .
+  books .     <^    .     ^>    .
+  .     ^>    W>    .     >^    .
+  .     v<    v<?   .     .     plant
+  .     you   .     .     .     punch
+  """
 
 // This stands in if every draft fails.
-fn spare_room() -> Puzzle {
+fn spare_room(crowd: Crowd) -> Puzzle {
+  if crowd == :late { return plan.puzzle(spare_late_room, door: 1) }
   plan.puzzle(". . . .\n. <^ . .\n. v> >^ .\nyou . . .", door: 2)
 }
 
 pub fn generate(seed: Str, crowd: Crowd) -> Puzzle {
   var rng = random.new(fnv.hash_64(seed))
-  var hardest = spare_room(), least_luck = 2.0, compared = 0
+  var hardest = spare_room(crowd), least_luck = 2.0, compared = 0
   for _ in 0..max_drafts {
     party = draft(edit rng, crowd) else continue
     prospects = solver.prospects(party)
@@ -59,8 +70,35 @@ fn draft(edit rng: random.Rng, crowd: Crowd) -> Party? {
   }
 
   you = try pick(edit rng, Reach(party).squares().filter(at => places.has(at)))
-  Party.of(room, you, party.guests)
+  start = try Party.of(room, you, party.guests)
+  if crowd == :late { stay_late(edit rng, start, places) } else { start }
 }
+
+// Adds a waiter and makes one or two guests nosy, at random, until the room has a way out. There
+// must be none on which he never moves or they never turn, so it doesn't matter which the hints
+// give.
+fn stay_late(edit rng: random.Rng, party: Party, places: [Square]) -> Party? {
+  for _ in 0..castings_to_try {
+    var guests = copy party.guests
+    for _ in 0..2 {
+      edit guest = guests[rng.below(party.guests.size)]
+      guest.is_nosy = true
+      if rng.below(2) == 0 { guest.facing = Direction.all[rng.below(4)] }
+    }
+
+    waiter = Waiter { at: try pick(edit rng, places), heading: Direction.all[rng.below(4)] }
+    late = Party.of(party.room, party.you, guests, waiter) else continue
+    if solver.can_fool_all(late, _ => true)
+        and not solver.can_fool_all(late, it => it.waiter?.at == waiter.at)
+        and not solver.can_fool_all(late, it => facings(it) == facings(late)) {
+      return late
+    }
+  }
+
+  none
+}
+
+fn facings(party: Party) -> List<Direction> { party.guests.map(guest => guest.facing) }
 
 // Stet promises that `below`, `sample` and `shuffle` stay the same between releases, and makes no
 // such promise for `Rng.choice`.

@@ -7,7 +7,10 @@ import ./walk { Reach }
 // and leaves a clear way to the door. The generator chooses by it, so a change moves seeds' rooms.
 pub data Prospects { way_out: List<Move>? = none, luck: F64 = 0.0 }
 
-type Known = Map<(Square, List<Guest>, Waiter?), Prospects>
+type Layout = (Square, List<Guest>, Waiter?)
+type Known = Map<Layout, Prospects>
+
+fn layout(party: Party) -> Layout { (party.you, copy party.guests, party.waiter) }
 
 pub fn prospects(party: Party) -> Prospects {
   if party.status != :mingling { return Prospects {} }
@@ -18,7 +21,7 @@ pub fn prospects(party: Party) -> Prospects {
 // Each level of the search turns one more guest pink, so it goes no deeper than the guest list.
 fn explore(party: Party, edit known: Known) -> Prospects {
   if party.is_all_pink() { return head_for_door(party) }
-  position = (party.you, copy party.guests, party.waiter)
+  position = layout(party)
   if known.get(position) is some(found) { return found }
 
   options = tricks(party)
@@ -33,6 +36,20 @@ fn explore(party: Party, edit known: Known) -> Prospects {
 
   known[position] = best
   best
+}
+
+// Whether one wave each can turn everyone pink, with the party `is_allowed` after each of them.
+pub fn can_fool_all(start: Party, is_allowed: fn(Party) -> Bool) -> Bool {
+  var seen = Set<Layout>(), waiting: List<Party> = [start]
+  while waiting.pop() is some(party) {
+    if party.is_all_pink() { return true }
+    for moves in tricks(party) {
+      next = party.after(moves)
+      if is_allowed(next) and seen.add(layout(next)) { waiting.push(next) }
+    }
+  }
+
+  false
 }
 
 fn head_for_door(party: Party) -> Prospects {

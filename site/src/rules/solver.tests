@@ -46,3 +46,11 @@ test "the way out passes the nearest place, to stand in the waiter's way or out 
   fetch_him = party(". . .\nW> you .\n. ^> .\n. v< .\n. . .")
   expect Hint(fetch_him) == :fool(0, Square(1, 0))
 }
+
+test "a search for a way to fool everyone keeps to the parties that are allowed" {
+  // Standing on C1 keeps the waiter where he is, and anywhere else lets him walk.
+  start = party(". W> . you <^ ^>*")
+  column = each(1, 2)
+  expect can_fool_all(start, it => it.waiter?.at == Square(column, 0))
+  expect not can_fool_all(start, it => it.waiter?.at == Square(0, 0))
+}

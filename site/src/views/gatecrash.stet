@@ -36,6 +36,9 @@ pub view Gatecrash(on.choose) {
         }
       </select>
     </label>
+    if @crowd == :late {
+      <small>"One or two of them are nosy, and there's a waiter."</small>
+    }
     <footer><button class="primary" disabled={@chosen is none}>"Let yourself in"</button></footer>
   </form>
 }

@@ -1,6 +1,6 @@
 import random
-import test_tabs { BrowserTab, css, open_tab }
-import ../helpers { arrows, open_quietly, play }
+import test_tabs { BrowserTab, css, open_tab, wait }
+import ../helpers { arrows, follow_hint, open_quietly, play }
 import ../rules/generator
 import ../rules/room { Room }
 
@@ -56,6 +56,37 @@ test "so does a link to a heaving party" {
     "F4: Gwen, faces right, shuffles down",
     "F5: you",
   ]
+}
+
+test "a late party is the same on every visit, and following the hints earns its star" {
+  set_time_limit(120s)
+  tab = open_quietly("/")
+  tab.click("Gatecrash")
+  tab.type("Seed", "abc")
+  tab.type("Crowd", "Late, with 6 guests")
+  tab.click("Let yourself in")
+  expect tab.address() == "/?seed=abc&crowd=late" and tab.is_visible("6 witnesses to go")
+  expect occupants(open_tab(tab.address(), browser: "phone"), :late) == occupants(tab, :late)
+  expect occupants(tab, :late) == [
+    "A1: doormat",
+    "C2: Desmond, faces up, shuffles left",
+    "D2: Keith, nosy, faces right, shuffles up",
+    "E2: Gwen, nosy, faces up, shuffles right",
+    "A3: you",
+    "B3: Femi, faces left, shuffles up",
+    "C3: Oona, faces down, shuffles nowhere",
+    "D3: the waiter, heading right",
+    "F3: tall bookcase",
+    "D4: Bernie, faces down, shuffles left",
+    "E4: low cake",
+    "B5: tall lamp",
+  ]
+
+  for _ in 0..6 { follow_hint(tab) }
+
+  tab.click("The door")
+  wait(10s)
+  expect tab.has_text(css(".ending"), "Everybody waved exactly once.")
 }
 
 test "a seed's room can be played out, and leads on to another" {

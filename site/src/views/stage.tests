@@ -1,5 +1,5 @@
-import test_tabs { css, open_tab, wait }
-import ../helpers { click_each, open_quietly, press_each, remark }
+import test_tabs { css, open_tab }
+import ../helpers { click_each, follow_hint, open_quietly, press_each, remark }
 
 with test_tabs
 
@@ -16,18 +16,7 @@ test "a hint marks where to stand, until you wave" {
 
 test "doing as the hints say gets you out" {
   tab = open_quietly("/?room=6")
-  for _ in 0..5 {
-    tab.press("h")
-    hint = remark(tab)
-    if hint.strip_prefix("Stand on the footprints at ") is some(rest) {
-      click_each(tab, rest.first_bytes(2))
-    }
-
-    name = tab.texts(css(".roster li")).first_where(it => hint.contains(it))
-      else panic("the hint names nobody")
-    tab.click(css(".target[aria-label*='{name}']"))
-    wait(10s)
-  }
+  for _ in 0..5 { follow_hint(tab) }
 
   tab.press("h")
   expect remark(tab) == "Click the door, or step up from the doormat."

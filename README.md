@@ -29,7 +29,7 @@ Rooms 1 to 12, saved results and the rooms of the other three crowds have to sta
 - **What blocks a line?** Guests and tall furniture block your view. Nothing stops someone farther along from counting as behind.
 - **What if the pink guests are between you and the door?** Once everyone is pink, a guest that you step into changes places with you, since the brief says that you can leave.
 - **Do they stay turned round?** No, it's only a glance.
-- **Can you wave at someone else during the pause?** Yes, unless anything that's still to be shown turns that guest or their arrow. Then the wave only ends the pause, so that you see the change first, even if you press twice. A second wave along the same line is ignored until the shuffle is over.
+- **Can you wave at someone else during the pause?** Yes, unless anything that's still to be shown turns that guest or their arrow. Then the wave only ends the pause, so that you see the change first, even if you press twice. It's held back in the same way if the waiter is about to walk off, so that a wave at him would reach a guest, or a wave that relied on him would finish you. A second wave along the same line is ignored until the shuffle is over.
 - **Does Next room skip the rooms that you've finished?** Only after the last room.
 
 ## The rules, and how they're kept

@@ -105,3 +105,29 @@ test "a cake doesn't block a stare, but a bookcase does, and so does the waiter 
     """)
   expect start.after([:wave(:west)]).guests[1].facing == facing
 }
+
+test "a wave at a nosy guest is held back until their stare has been shown" {
+  // These fall in the pause, the shuffle and the waiter's move.
+  delay = each(2s, 4500ms, 5800ms)
+  tab = open_quietly("/?seed=olive%20120&crowd=late")
+  click_each(tab, "B2")
+  tab.press("s")
+  turns = tab.texts(css(".turns"))
+  wait(delay)
+  tab.press("d")
+  press_each(tab, "d")
+  expect remark(tab).ends_with(" has turned. Wave again if you mean it.")
+  expect tab.texts(css(".turns")) == turns
+  press_each(tab, "d")
+  expect remark(tab).ends_with(" isn't facing you, and misses it.")
+}
+
+test "the waiter stays put until the shuffle has been shown" {
+  tab = open_quietly("/?room=13")
+  click_each(tab, "C1")
+  tab.press("s")
+  wait(4500ms)
+  expect square_of(tab, "bernie") == (3, 2) and waiter_shown(tab) == "B2 east"
+  wait(1s)
+  expect waiter_shown(tab) == "C2 east" and remark(tab) == "The waiter glides right."
+}

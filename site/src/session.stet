@@ -69,12 +69,10 @@ pub fn wave(direction: Direction) {
     @frame.beat is :hesitate(_) | :wave | :reply(_, _) and @frame.heading == direction
   if is_still_waving { return }
 
-  // A shuffle that hasn't been shown yet may have turned this guest's arrow.
   party = @game.now.party
   if party.status == :mingling
-      and party.reaction(party.you, direction) is :fooled(i)
-      and party.shuffle(party.guests[i]) != @frame.party.shuffle(@frame.party.guests[i]) {
-    show([Frame.still(party, direction, :hesitate(i))])
+      and film.news_for_wave(@frame.party, party, direction) is some(news) {
+    show([Frame.still(party, direction, :hesitate(news))])
   } else {
     play([:wave(direction)])
   }

@@ -14,14 +14,17 @@ Pause is Json
 // What a fooled guest goes through, in order.
 pub type Act = greeting | pause | glance | blush | shuffle
 
-// You `hesitate` in place of a wave at a guest whose arrow has only just turned. After a reply,
-// the waiter may `serve` by walking or turning round, and nosy guests may `stare` at the guest.
+// Something that has happened, but hasn't been shown yet.
+pub type News = guest_turned(Int) | arrow_turned(Int) | waiter_moved
+
+// You `hesitate` in place of a wave that was aimed at an out-of-date picture. After a reply, the
+// waiter may `serve` by walking or turning round, and nosy guests may `stare` at the guest.
 pub type Beat =
   | rest
   | step
   | bump
   | squash
-  | hesitate(guest: Int)
+  | hesitate(News)
   | wave
   | reply(guest: Int, act: Act)
   | serve
@@ -58,6 +61,23 @@ pub fn Frame.length(self, pause: Pause) -> Duration {
     :hesitate(_) | :reply(_, _) | :serve | :stare(_) => 650ms
     :approach => 1400ms
   }
+}
+
+// What you should see before waving this way, if the picture has got only as far as `shown`.
+pub fn news_for_wave(shown: Party, party: Party, direction: Direction) -> News? {
+  (expected, actual) = (shown.reaction(party.you, direction), party.reaction(party.you, direction))
+  for reaction in [actual, expected] {
+    if reaction is :fooled(i) | :chats(i) | :looks_elsewhere(i) {
+      if party.guests[i].facing != shown.guests[i].facing { return :guest_turned(i) }
+      if party.shuffle(party.guests[i]) != shown.shuffle(shown.guests[i]) {
+        return :arrow_turned(i)
+      }
+    }
+  }
+
+  // Once he's gone, a wave at him could reach a guest, and one that relied on him could finish you.
+  is_trap = actual is :chats(_) or (actual is :fooled(_) and expected == :waiter_ignores)
+  if is_trap and actual != expected and party.waiter != shown.waiter { :waiter_moved } else { none }
 }
 
 pub fn shoot(start: Party, moves: [Move]) -> List<Frame> {

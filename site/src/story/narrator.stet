@@ -3,7 +3,7 @@ import ../rules/grid { Direction, Square }
 import ../rules/hint { Hint }
 import ../rules/party { Party }
 import ./cast { Person }
-import ./film { Act, Frame }
+import ./film { Act, Frame, News }
 
 pub const opening = "Everybody saw."
 
@@ -20,7 +20,7 @@ pub fn comment(frame: Frame) -> Text {
       "“Sorry. Sorry.” There's no way through."
     }
     :squash => "Squish. That never happened."
-    :hesitate(i) => "{name(party, i)}'s arrow has changed. Wave again if you mean it."
+    :hesitate(news) => "{on_news(party, news)} Wave again if you mean it."
     :wave => on_wave(party, frame.heading)
     :reply(i, act) => on_reply(frame, i, act)
     :serve => sign_off(frame, on_serve(frame))
@@ -80,6 +80,14 @@ fn on_arrival(party: Party) -> Text {
     [] => "You edge along, looking at nothing."
     [one] => "{one} is looking right at you."
     else => "{watchers.join(" and ")} are looking right at you."
+  }
+}
+
+fn on_news(party: Party, news: News) -> Text {
+  match news {
+    :guest_turned(i) => "{name(party, i)} has turned."
+    :arrow_turned(i) => "{name(party, i)}'s arrow has changed."
+    :waiter_moved => "The waiter has moved."
   }
 }
 

@@ -2,6 +2,7 @@
 import widgets/shortcuts
 import ../art/clay { Slab }
 import ../art/figure { Figure }
+import ../art/marks { HeadingMark }
 import ../keys
 import ../story/cast { Person }
 import ../story/pose { Pose }
@@ -58,6 +59,30 @@ pub view Help() {
       "Once everyone is pink, you can squeeze past them and leave by the door. A pink guest can be fooled again, but you earn a star if everybody waves only once."
     </li>
   </ul>
+  <div class="comic newcomers">
+    <Strip
+      people={[
+        (:you, waving),
+        (:priya, Pose { ..waving, facing: :west }),
+        (:waiter, Pose { facing: :east, mood: :aloof }),
+      ]}
+    >
+      <strong>"The waiter "</strong>
+      "isn't a witness, and ignores a wave. He gets in the way like a guest, and counts as someone behind. "
+      "After each fooled guest's shuffle, he goes one square the way his chevrons point. If anything is there, even you, he turns right round instead."
+    </Strip>
+    <Strip
+      people={[
+        (:priya, Pose { facing: :south, mood: :mortified, is_pink: true }),
+        (:maureen, Pose { facing: :west, is_nosy: true }),
+        (:tariq, Pose { facing: :south, is_nosy: true }),
+      ]}
+    >
+      <strong>"Nosy guests "</strong>
+      "have opera glasses and a plume. After the shuffle and the waiter's move, they turn to face whoever was fooled, and their arrow turns too. "
+      "That takes the same row or column, with nobody and nothing tall between. They do it even when they're pink."
+    </Strip>
+  </div>
   <details>
     <summary>"Keys"</summary>
     <shortcuts.Sheet commands={keys.commands}/>
@@ -71,7 +96,10 @@ view Strip(people: List<(Person, Pose)>, children: view()) {
         <Slab x={i * 90 + 2} y={-26} width={86} height={48} color="#dcc59b"/>
       }
       for i, (person, pose) in people key i {
-        <g transform="translate({i * 85 + 50} 0)"><Figure person={person} pose={pose}/></g>
+        <g transform="translate({i * 85 + 50} 0)">
+          <Figure person={person} pose={pose}/>
+          if person == :waiter { <HeadingMark way={pose.facing}/> }
+        </g>
       }
     </svg>
     <figcaption>children()</figcaption>

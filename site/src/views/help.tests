@@ -4,7 +4,9 @@ test "the help has the rules and the keys, and Escape closes it" with test_tabs 
   tab = open_tab("/")
   tab.click("How to play")
   tab.click("Keys")
-  expect tab.count(css("dialog figure")) == 3 and tab.is_visible("Wave left")
+  expect tab.count(css("dialog figure")) == 5 and tab.is_visible("Wave left")
+  expect tab.texts(css(".newcomers strong")) == ["The waiter", "Nosy guests"]
+  expect tab.count(css("dialog .tray")) == 1 and tab.count(css("dialog .opera-glasses")) == 2
   tab.press("escape")
   expect tab.count(css("dialog")) == 0
 }

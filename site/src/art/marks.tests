@@ -97,11 +97,11 @@ fn Screen.pixels(self, length: F64) -> Int {
   (length * @pixel_ratio).round().to_int() else panic("that isn't a length")
 }
 
-// This room has the most guests, and every kind of mark.
-const last_room = evening.chapters[11]
+// This room has ten guests, and every kind of pink mark. Room 18 is the same size.
+const long_goodbye = evening.chapters[11]
 
-fn open_last_room(screen: Screen) -> BrowserTab {
-  tab = open_quietly("/?room=12")
+fn open_room(number: Int, screen: Screen) -> BrowserTab {
+  tab = open_quietly("/?room={number}")
   tab.resize(screen.width, screen.height, pixel_ratio: screen.pixel_ratio)
   tab
 }
@@ -110,7 +110,7 @@ fn open_last_room(screen: Screen) -> BrowserTab {
 fn marks_in_sight(tab: BrowserTab, screen: Screen, occasion: Str) -> List<Text> {
   name = "marks-{occasion}-{screen.name}"
   tab.screenshot(name)
-  squares = last_room.start.room.squares()
+  squares = long_goodbye.start.room.squares()
   areas = tab.bounding_boxes(css("[data-square] rect")).map(box => Area {
     x: screen.pixels(box.x),
     y: screen.pixels(box.y),
@@ -137,25 +137,25 @@ test "every guest's mark can be seen, on a laptop and on a phone" {
   browser_only()
   set_time_limit(120s)
   screen = each(Screen.all)
-  expect marks_in_sight(open_last_room(screen), screen, "start").join(", ")
+  expect marks_in_sight(open_room(12, screen), screen, "start").join(", ")
     == "B3 down, C2 left, C5 up, D2 cross, D4 left, E2 up, E3 left, F3 up, F4 cross, F5 down"
 }
 
 test "the marks can be seen in the gloom of a pause, and once everyone is pink" {
   browser_only()
   set_time_limit(120s)
-  tab = open_last_room(:laptop)
-  moves = last_room.puzzle().solution
+  tab = open_room(12, :laptop)
+  moves = long_goodbye.puzzle().solution
   last_wave = moves.find_last_where(move => move is :wave(_)) else panic("nobody is waved at")
   play(tab, moves[..last_wave])
   tab.press(key_for(moves[last_wave]))
   wait(2s)
   expect tab.count(css(".spotlight")) == 1
   expect marks_in_sight(tab, :laptop, "pause")
-    == marks_due(last_room.start.after(moves[..last_wave]))
+    == marks_due(long_goodbye.start.after(moves[..last_wave]))
   wait(10s)
   expect marks_in_sight(tab, :laptop, "pink")
-    == marks_due(last_room.start.after(moves[..last_wave + 1]))
+    == marks_due(long_goodbye.start.after(moves[..last_wave + 1]))
 }
 
 test "no mark is under a hint's ring, or under the ring that shows where a guest will land" {
@@ -164,10 +164,22 @@ test "no mark is under a hint's ring, or under the ring that shows where a guest
 
   // Clive shuffles in behind Desmond, whom the hint then rings. Tariq is wedged in on D2.
   moves: List<party.Move> = [:step(:east), :wave(:north), :step(:west)]
-  tab = open_last_room(:laptop)
+  tab = open_room(12, :laptop)
   play(tab, moves)
   tab.press("h")
   tab.hover("D2: Tariq, faces up, shuffles nowhere")
   expect tab.is_visible(css(".pointer"))
-  expect marks_in_sight(tab, :laptop, "rings") == marks_due(last_room.start.after(moves))
+  expect marks_in_sight(tab, :laptop, "rings") == marks_due(long_goodbye.start.after(moves))
+}
+
+test "the waiter and the nosy guests hide no marks, and his heading isn't taken for an arrow" {
+  browser_only()
+  set_time_limit(240s)
+  screen = each(Screen.all)
+  finale = evening.chapters[17].puzzle()
+  tab = open_room(18, screen)
+  expect marks_in_sight(tab, screen, "finale") == marks_due(finale.start)
+  moves = finale.solution[..finale.solution.size / 2]
+  play(tab, moves)
+  expect marks_in_sight(tab, screen, "halfway") == marks_due(finale.start.after(moves))
 }

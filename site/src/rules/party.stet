@@ -13,6 +13,8 @@ pub data Guest {
   is_nosy: Bool = false,
 }
 
+pub fn Guest.is_facing(self, square: Square) -> Bool { @at.leads_to(square, @facing) }
+
 // He isn't a guest or a witness. He walks only when a guest is fooled.
 pub data Waiter { at: Square, heading: Direction }
 
@@ -35,7 +37,11 @@ pub type Party {
   claim @room.is_floor(@you)
   claim every guest in @guests { @room.is_floor(guest.at) and guest.at != @you }
   claim stand_apart(@guests)
-  claim if @waiter is some(waiter) { is_unclaimed(waiter.at, @room, @you, @guests) }
+  claim if @waiter is some(waiter) {
+    @room.is_floor(waiter.at)
+      and waiter.at != @you
+      and every guest in @guests { guest.at != waiter.at }
+  }
   // You never get away while there's a witness.
   claim if @status == :gone {
     every guest in @guests { guest.is_pink }
@@ -224,6 +230,8 @@ fn Party.wave(edit self, direction: Direction) {
 // How things stand once a fooled guest has shuffled, and then once the waiter has moved. The page
 // shows these on the way to the end of the wave.
 pub fn Party.stages(self, fooled: Int) -> (Party, Party) {
+  require @guests[fooled].is_facing(@you)
+
   var party = copy self
   party.embarrass(fooled)
   shuffled = copy party
@@ -232,6 +240,9 @@ pub fn Party.stages(self, fooled: Int) -> (Party, Party) {
 }
 
 fn Party.embarrass(edit self, fooled: Int) {
+  // Otherwise they might shuffle onto you.
+  require @guests[fooled].is_facing(@you)
+
   @guests[fooled] = Guest { ..@guests[fooled], at: @landing(@guests[fooled]), is_pink: true }
 }
 
@@ -336,4 +347,26 @@ pub proof fn shuffle_ignores_you(before: Party, after: Party, guest: Guest) {
     and before.waiter == after.waiter
 
   claim before.shuffle(guest) == after.shuffle(guest)
+}
+
+// Whatever you wave at, the waiter ends up where he was or on the square that he was heading for.
+// He never arrives or vanishes, and never both walks and turns.
+pub proof fn waiter_is_no_surprise(before: Party, direction: Direction) {
+  claim match (before.waiter, before.after_one(:wave(direction)).waiter) {
+    (some(was), some(now)) => now.at == was.at
+      or (brief.distance(was.at, was.heading, now.at) == 1 and now.heading == was.heading)
+    (none, none) => true
+    else => false
+  }
+}
+
+// No move makes a guest nosy, changes the hand that they favor or makes them a witness again. Only
+// a nosy guest ever turns, on the spot, and never while you're just walking about.
+pub proof fn guest_is_no_surprise(before: Party, move: Move, i: Int) {
+  require 0 <= i < before.guests.size
+
+  spec was = before.guests[i]
+  spec now = before.after_one(move).guests[i]
+  claim now.is_nosy == was.is_nosy and now.favors == was.favors and (now.is_pink or not was.is_pink)
+  claim now.facing == was.facing or (was.is_nosy and now.at == was.at and move is :wave(_))
 }

@@ -1,8 +1,8 @@
 # Everybody Waves Once
 
-You waved back at someone who meant the person behind you. This is a puzzle, in plasticine, about tricking every witness into doing the same. It has twelve rooms, and makes more from any seed.
+You waved back at someone who meant the person behind you. This is a puzzle, in plasticine, about tricking every witness into doing the same. It has eighteen rooms, and makes more from any seed.
 
-Click the floor to walk, a guest to wave, and the door to leave. Or step with the arrow keys, and wave with WASD or with Shift and an arrow. Z undoes, R starts over and H gives a hint. **Gatecrash** makes a room from a seed, and the page's address then leads a friend to the same one. So does typing the same words, with any capitals, spacing or style of quotes. The browser remembers your options and your best result in each of the twelve rooms. It doesn't remember a game in progress, so a reload or a visit to another room starts it again.
+Click the floor to walk, a guest to wave, and the door to leave. Or step with the arrow keys, and wave with WASD or with Shift and an arrow. Z undoes, R starts over and H gives a hint. **Gatecrash** makes a room from a seed, and the page's address then leads a friend to the same one. So does typing the same words, with any capitals, spacing or style of quotes. The browser remembers your options and your best result in each of the eighteen rooms. It doesn't remember a game in progress, so a reload or a visit to another room starts it again.
 
     stet run --watch       # serves it at http://127.0.0.1:8080
     stet test --scripts    # needs Node 22.15 or later, and Chromium
@@ -26,9 +26,9 @@ Rooms 1 to 12, saved results and the rooms of the other three crowds have to sta
 - **Can a pink guest be fooled again?** Yes, since the brief says "exactly when". They can come over to chat, too. No room needs a second wave from anyone, and you earn a star by doing without.
 - **What if a guest isn't facing you?** They miss the wave, whoever is or isn't behind them.
 - **What if there's no room to shuffle?** Each guest favors one side, and takes the other if that's blocked. If both are, they blush on the spot, and a cross says so beforehand.
-- **What blocks a line?** Guests and tall furniture block your view. Nothing stops someone farther along from counting as behind.
+- **What blocks a line?** Guests, the waiter and tall furniture block your view. Nothing stops someone farther along from counting as behind.
 - **What if the pink guests are between you and the door?** Once everyone is pink, a guest that you step into changes places with you, since the brief says that you can leave.
-- **Do they stay turned round?** No, it's only a glance.
+- **Does a fooled guest stay turned round?** No, it's only a glance.
 - **Can you wave at someone else during the pause?** Yes, unless anything that's still to be shown turns that guest or their arrow. Then the wave only ends the pause, so that you see the change first, even if you press twice. It's held back in the same way if the waiter is about to walk off, so that a wave at him would reach a guest, or a wave that relied on him would finish you. A second wave along the same line is ignored until the shuffle is over.
 - **Does Next room skip the rooms that you've finished?** Only after the last room.
 
@@ -36,25 +36,29 @@ Rooms 1 to 12, saved results and the rooms of the other three crowds have to sta
 
 These are proved, for every call that returns:
 
-- A wave fools a guest exactly when they face you, you can see them, and someone stands in line behind them. With nobody behind them, they come to chat. That finishes you, and nothing else does.
-- A fooled guest turns pink and moves one square sideways, in the direction that `Party.shuffle` gave beforehand. That's the side that they favor if it's free, or else the other. They stay put only if both sides are blocked. Where you stand makes no difference to that direction, and no other guest changes.
-- A step takes you one square that way whenever it's free. If a guest is there and everyone is pink, the two of you change places. Otherwise you stay where you are. A wave never moves you. Once you're finished or have left, no move does anything.
+- A wave fools a guest exactly when they face you, you can see them, and a guest or the waiter stands in line behind them. With nobody behind them, they come to chat. That finishes you, and nothing else does.
+- A fooled guest turns pink and moves one square sideways, in the direction that `Party.shuffle` gave beforehand. That's the side that they favor if it's free, or else the other. They stay put only if both sides are blocked. Where you stand makes no difference to that direction.
+- The waiter then goes one square the way he's heading, or turns right round if a wall, furniture, a guest or you is there. Nothing else turns him, and nothing else moves him but your squeezing past.
+- Each other nosy guest who can then see the fooled guest turns to face them, and keeps their square, their color and the hand that they favor. No other guest changes.
+- A step takes you one square that way whenever it's free. If a guest or the waiter is there and every guest is pink, the two of you change places. Otherwise you stay where you are. A wave never moves you. Once you're finished or have left, no move does anything.
 - Nobody ever shares a square, or stands on furniture or outside the room.
 - You leave exactly when you step up from the doormat with everyone pink.
 - `Game.play`, which the page plays through, makes each move by those rules, in order. A wave or a step takes one turn, and a bump takes none. A repeat, which costs the star, is counted exactly when a pink guest is fooled.
 - Starting over gives the room as it began, with no turns or repeats.
 - After any run of moves and fresh starts, however long, undoing each puts back the whole game, including the score. Undoing everything gets you to the start.
 
-**That a room can be solved is checked each time one is made.** The page only plays a `Puzzle`, and it's proved that there's no way to make one without a solution that gets you out, with one wave for each witness, and that a room with such a solution in hand is never refused. A test solves all twelve rooms. If a seed's drafts all failed it would get a small spare room, though no seed that we've tried does.
+**That a room can be solved is checked each time one is made.** The page only plays a `Puzzle`, and it's proved that there's no way to make one without a solution that gets you out, with one wave for each witness, and that a room with such a solution in hand is never refused. A test solves all eighteen rooms. If a seed's drafts all failed it would get a spare room, though no seed that we've tried does.
 
 The proofs stop at `Game`. They take the table of tall and low furniture as given, and say nothing of how a key or a click becomes a move, or of what's drawn. These are only tested:
 
-- **That you can get to the door once everyone is pink.** Every order of one wave each is tried, in the twelve rooms and in thirty from seeds.
-- **That the picture shows the position, and its arrows are right.** One test plays all twelve rooms through the page, and checks each shuffle against the way that its arrow was turned. Another plays three rooms at random, with undo, starting over and pink guests fooled again, and reads the picture back as it goes.
-- **That each arrow can be seen.** site/test/marks.sh recognizes the pink arrows and crosses by their pixels, in screenshots of the last room: on a laptop and a phone, during a pause, beside a hint and with everyone pink. `stet test` lists those tests as not run, since it's the script that runs them. A dotted arrow is checked only for the way that it's turned.
-- **That a shared link keeps its room.** The rooms of 24 seeds are recorded, in all three sizes, and one more is read back through its address. A change that touched only other seeds would be missed.
+- **That you can get to the door once everyone is pink.** Every order of one wave each is tried, in the eighteen rooms and in forty from seeds.
+- **That the picture shows the position, and its arrows are right.** One test plays all eighteen rooms through the page, and checks each shuffle against the way that its arrow was turned. Another plays four rooms at random, with undo, starting over and pink guests fooled again, and reads the picture back as it goes, including the waiter's heading and the nosy guests.
+- **That each arrow can be seen.** site/test/marks.sh recognizes the pink arrows and crosses by their pixels, in screenshots of room 12: on a laptop and a phone, during a pause, beside a hint and with everyone pink. It reads room 18 too, at the start and halfway through. `stet test` lists those tests as not run, since it's the script that runs them. A dotted arrow and the waiter's chevrons are checked only for the way that they're turned.
+- **That a shared link keeps its room.** The rooms of 23 seeds are recorded for all four crowds, and a few more are written out or read back through their addresses. A change that touched only other seeds would be missed.
 - **That a click walks the shortest way, and a hint gives up only when there's no way out with one wave each.** Both are compared with a search of every move, in small rooms.
-- That the generator finishes, which furniture is tall, a wave during a pause, how a typed seed is read, Back and Forward, stars and saved results.
+- **That rooms 13 to 18 need their new people.** Every order of one wave each is tried with the waiter held still, and with nobody nosy.
+- **That the waiter moves and a nosy guest turns in a Late room.** The generator refuses a draft that could earn its star without either, and a test follows the hints through sixty rooms. In Chromium, making one took about 0.1 s, and the slowest of a hundred took 0.2 s. No test times it.
+- That the generator finishes, which furniture is tall, the order in which a wave's results are shown, a wave during a pause, how a typed seed is read, Back and Forward, stars and saved results.
 
 The tests run the code that makes the sound, but can't hear it.
 

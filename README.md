@@ -21,6 +21,18 @@ Rooms 13 and 14 have a waiter, 15 and 16 have nosy guests, and 17 and 18 have bo
 
 Rooms 1 to 12, saved results and the rooms of the other three crowds have to stay as they are.
 
+## Sending one home
+
+**Send one home** lets you practice any room with one guest fewer. It lists the room's guests, but not the waiter.
+
+- Choosing a guest is a visit to another room, whose card says who has gone home. Only one is ever away, and **Everyone stays** gives the full room. Choosing the room that you're in starts it over, as it does in Rooms. Rooms and Gatecrash always lead to full rooms.
+- The address gains the name in lower case, as in `?room=12&without=vicar`. Anything else after `without=` is ignored.
+- Everyone who stays has the same name, face, square, facing, favored hand and nosiness as in the full room. The furniture, the door, the waiter and you start as they did.
+- Getting out earns no star, and never changes a saved result. The ending leads to the full room.
+- **A guest has to stay if the room couldn't be solved without them,** with one wave each, since every room can be. They're listed, but can't be chosen, and an address that names them gives the full room.
+
+**A question for the owner:** that last rule keeps 66 of the 105 guests in the eighteen rooms, including everyone in rooms 1, 4, 5 and 15. Without 43 of them there's no way out at all. Should the other 23 be allowed home? Those rooms would need a second wave from someone, so hints couldn't lead you out.
+
 ## Where the brief was open
 
 - **Can a pink guest be fooled again?** Yes, since the brief says "exactly when". They can come over to chat, too. No room needs a second wave from anyone, and you earn a star by doing without.

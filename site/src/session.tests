@@ -19,7 +19,7 @@ fn check_picture(tab: BrowserTab, party: Party) {
 
   expect arrows(tab) == party.guests.map(guest => "{party.shuffle(guest)?.name else "nowhere"}")
   for i, guest in party.guests {
-    who = cast.guest(party.room, i).name
+    who = cast.guest(party, i).name
     expect square_of(tab, who) == (guest.at.x, guest.at.y) and is_pink(tab, who) == guest.is_pink
     expect tab.attribute(css("[data-person={who}] .figure"), "data-gaze") == guest.facing.name
     expect (tab.count(css("[data-person={who}] .opera-glasses")) == 1) == guest.is_nosy
@@ -73,7 +73,7 @@ fn Player.fool(edit self, index: Int, from: Square) {
   way = Direction.from_name(way_of(@tab, "[data-guest='{index}'] .shuffle"))
   click_each(@tab, guest.at.label())
   @note([:wave(guest.facing.opposite())])
-  expect square_of(@tab, cast.guest(party.room, index).name)
+  expect square_of(@tab, cast.guest(party, index).name)
     == (guest.at.x + (way?.dx else 0), guest.at.y + (way?.dy else 0))
   if guest.is_pink and way is not none { @pink_shuffles += 1 }
 }
@@ -211,7 +211,7 @@ test "a hasty wave, pressed once or twice, moves a guest only by the arrow that 
     case = cases[rng.below(cases.size)]
     (is_click, is_doubled) = (n % 2 == 0, n >= 2)
     guest = case.start.guests[case.second]
-    who = cast.guest(case.start.room, case.second).name
+    who = cast.guest(case.start, case.second).name
     tab = open_quietly("/{Invitation.gatecrash(case.seed, :lively).address()}")
     click_each(tab, case.from.label())
     tab.press(wave_key(case.start.guests[case.first].facing.opposite()))

@@ -13,7 +13,7 @@ pub view Miniature(party: Party, paint: Literal, is_pink: Bool) {
       <Slab x={piece.at.x * 20 + 4} y={piece.at.y * 18 + 3} width={12} height={10} color="#a9713f"/>
     }
     for i, guest in party.guests key i {
-      color: Literal = if is_pink { "#f0609b" } else { cast.guest(party.room, i).top }
+      color: Literal = if is_pink { "#f0609b" } else { cast.guest(party, i).top }
       <Ball x={guest.at.x * 20 + 10} y={guest.at.y * 18 + 8} rx={7} ry={7} color={color}/>
       for x in [6, 14] if guest.is_nosy {
         <Ball x={guest.at.x * 20 + x} y={guest.at.y * 18 + 7} rx={4} ry={4} color="#ffe36b"/>

@@ -95,7 +95,7 @@ fn guest(frame: Frame, index: Int) -> Actor {
   }
 
   Actor {
-    person: cast.guest(frame.party.room, index),
+    person: cast.guest(frame.party, index),
     pose: guest_pose(frame, index),
     at,
     other_end: offset(at, place(frame.earlier, index)),

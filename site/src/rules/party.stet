@@ -26,12 +26,14 @@ pub type Move = step(Direction) | wave(Direction)
 pub type Reaction = fooled(Int) | chats(Int) | looks_elsewhere(Int) | waiter_ignores | nobody_there
 pub type Status = mingling | cornered(Int) | gone
 
+// If a guest has been sent home, `away` is the place that they had in the full room's list.
 pub type Party {
   pub readonly room: Room,
   pub readonly you: Square,
   pub readonly guests: List<Guest>,
   pub readonly waiter: Waiter?,
   pub readonly status: Status,
+  pub readonly away: Int? = none,
 }
   // Everyone has a square of floor to themselves.
   claim @room.is_floor(@you)
@@ -77,6 +79,13 @@ pub fn Party.of(room: Room, you: Square, guests: List<Guest>, waiter: Waiter? = 
   if guests.any(guest => not room.is_floor(guest.at) or guest.at == you) { return none }
   if waiter is some(him) and not is_unclaimed(him.at, room, you, guests) { return none }
   Party { room: copy room, you, guests, waiter, status: :mingling }
+}
+
+// The same party with one guest sent home. Only one is ever away.
+pub fn Party.without(self, leaver: Int) -> Party {
+  require @status == :mingling and @away is none and 0 <= leaver < @guests.size
+
+  Party { ..self, guests: @guests[..leaver] + @guests[leaver + 1..], away: leaver }
 }
 
 pub fn Party.is_all_pink(self) -> Bool { @guests.all(guest => guest.is_pink) }

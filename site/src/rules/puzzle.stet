@@ -27,4 +27,7 @@ pub fn Puzzle.solved(start: Party) -> Puzzle? {
   Puzzle.of(start, try solver.prospects(start).way_out)
 }
 
+// This is none if the others would be left with no way out.
+pub fn Puzzle.without(self, leaver: Int) -> Puzzle? { Puzzle.solved(@start.without(leaver)) }
+
 fn wave_count(moves: [Move]) -> Int { moves.count(move => move is :wave(_)) }

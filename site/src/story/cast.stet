@@ -26,12 +26,23 @@ pub table Person | called: Str | skin: Literal | top: Literal | hair: Hair | hai
 }
 
 // Rooms start at different places in the guest list, so that the faces change.
-pub fn guest(room: Room, index: Int) -> Person {
-  guests = Person.all.filter(person => person is not :you | :waiter)
-  guests[(room.door * 5 + room.furniture.size + index) % guests.size]
+fn invited(room: Room, index: Int) -> Person {
+  people = Person.all.filter(person => person is not :you | :waiter)
+  people[(room.door * 5 + room.furniture.size + index) % people.size]
 }
+
+// Those who stay keep the faces that they have in the full room.
+pub fn guest(party: Party, index: Int) -> Person {
+  invited(party.room, if party.away is some(away) and away <= index { index + 1 } else { index })
+}
+
+pub fn guests(party: Party) -> List<Person> {
+  List.filled_by(party.guests.size, i => guest(party, i))
+}
+
+pub fn gone_home(party: Party) -> Person? { invited(party.room, try party.away) }
 
 // The guest or the waiter on this square.
 pub fn standing_on(party: Party, square: Square) -> Person? {
-  if party.waiter?.at == square { :waiter } else { guest(party.room, try party.guest_at(square)) }
+  if party.waiter?.at == square { :waiter } else { guest(party, try party.guest_at(square)) }
 }

@@ -2,6 +2,7 @@ import ../rules/grid { Direction, Square }
 import ../rules/party { Guest, Party, Waiter }
 import ../rules/plan
 import ../rules/room { Piece }
+import ./cast
 
 // The party as you first reach each square, and as you leave. This asks only the rules, and not the
 // code that plans a walk.
@@ -72,6 +73,38 @@ test "in whatever order you turn everyone pink, you can then leave" {
 test "you can leave a seed's room in the same way" {
   set_time_limit(120s)
   check_leaving(:gatecrash("olive {each(0..10)}", each(Crowd.all)))
+}
+
+fn any_room() -> Invitation {
+  if each(true, false) { return :room(each(1..=chapters.size)) }
+  :gatecrash("olive {each(0..5)}", each(Crowd.all))
+}
+
+test "a guest can go home exactly when one wave each would still do, and you can then leave" {
+  set_time_limit(300s)
+  full = any_room().venue().puzzle
+  for leaver in 0..full.start.guests.size {
+    endings = triumphs(full.start.without(leaver))
+    expect (full.without(leaver) is none) == endings.is_empty()
+    expect endings.all(party => wanderings(party).any(it => it.status == :gone))
+  }
+}
+
+test "whoever goes home, everyone else starts as they did, and keeps their face to the end" {
+  set_time_limit(120s)
+  puzzle = any_room().venue().puzzle
+  full = puzzle.start
+  people = cast.guests(full)
+  for leaver, person in people {
+    practice = puzzle.without(leaver) else continue
+    start = practice.start
+    expect (start.room, start.you, start.waiter) == (full.room, full.you, full.waiter)
+    expect start.guests == full.guests.filter(it => cast.standing_on(full, it.at) != person)
+    expect start.guests.all(it => cast.standing_on(start, it.at) == cast.standing_on(full, it.at))
+
+    end = start.after(practice.solution)
+    expect cast.guests(end) == people.filter(it => it != person) and cast.gone_home(end) == person
+  }
 }
 
 test "no room with a waiter could earn its star if he stood still" {

@@ -29,7 +29,7 @@ pub fn comment(frame: Frame) -> Text {
   }
 }
 
-pub fn name(party: Party, guest: Int) -> Text { cast.guest(party.room, guest).called }
+pub fn name(party: Party, guest: Int) -> Text { cast.guest(party, guest).called }
 
 pub fn whisper(party: Party, hint: Hint) -> Text {
   match hint {
@@ -101,7 +101,7 @@ fn on_wave(party: Party, direction: Direction) -> Text {
 }
 
 fn on_reply(frame: Frame, guest: Int, act: Act) -> Text {
-  person = cast.guest(frame.party.room, guest)
+  person = cast.guest(frame.party, guest)
   match act {
     :greeting => "Up goes {person.called}'s arm."
     :pause => "…"

@@ -14,7 +14,7 @@ pub view Ending() {
 
   match party.status {
     :mingling => {}
-    :cornered(i) => <Cornered by={cast.guest(party.room, i)}/>
+    :cornered(i) => <Cornered by={cast.guest(party, i)}/>
     :gone => <Escaped/>
   }
 }

@@ -26,7 +26,7 @@ test "the whole evening can be played, and every guest goes where their arrow po
     if n > 0 { tab.click("Next room") }
     expect tab.texts(css("hgroup h2")) == [chapter.title]
     party = chapter.start
-    people = List.filled_by(party.guests.size, i => cast.guest(party.room, i))
+    people = List.filled_by(party.guests.size, i => cast.guest(party, i))
     for move in chapter.puzzle().solution {
       if move is :wave(_) { wave_and_check_arrows(tab, move, people) } else { play(tab, [move]) }
     }

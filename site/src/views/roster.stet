@@ -17,7 +17,7 @@ pub view Roster(party: Party) {
     </h3>
     <ul>
       for i, guest in party.guests key i {
-        person = cast.guest(party.room, i)
+        person = cast.guest(party, i)
         <li class.pink={guest.is_pink}>
           <Portrait person={person} pose={Pose { ..Pose.at_ease(guest), facing: :south }}/>
           {person.called}

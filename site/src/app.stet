@@ -23,7 +23,13 @@ view Page() {
       <hgroup class="slab">
         <small>{session.invitation.caption()}</small>
         <h2>{session.venue.title}</h2>
-        <p>{session.venue.advice}</p>
+        <p>
+          if session.away is some(person) {
+            "{person.called} has gone home."
+          } else {
+            {session.venue.advice}
+          }
+        </p>
       </hgroup>
       <Roster party={session.frame.party}/>
       <p class="legend">

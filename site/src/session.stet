@@ -9,7 +9,7 @@ import ./rules/party { Move, Party }
 import ./rules/walk { Reach }
 import ./settings
 import ./speaker
-import ./story/cast
+import ./story/cast { Person }
 import ./story/film { Frame }
 import ./story/invitation { Invitation }
 import ./story/narrator
@@ -17,7 +17,10 @@ import ./story/soundtrack
 
 pub var invitation = requested()
 pub var venue = @invitation.venue()
-pub var game = Game(@venue.puzzle)
+pub var game = Game(@venue.puzzle_without(requested_leaver()))
+
+// While a guest is away, the game is only practice.
+pub live away = cast.gone_home(@game.now.party)
 
 // The game is always up to date. While a move is being shown, the picture lags behind it.
 var moving_frame: Frame? = none
@@ -36,26 +39,29 @@ fn requested() -> Invitation {
     else Invitation.room(progress.first_unfinished_room() else 1)
 }
 
+fn requested_leaver() -> Person? { Person.from_name(try router.query("without")) }
+
 // This is for the browser's Back and Forward.
 task follow_address {
   restart on router.url
 
-  if requested() != @invitation { enter(requested()) }
+  (chosen, leaver) = (requested(), requested_leaver())
+  if chosen != @invitation or leaver != @away { enter(chosen, leaver) }
 }
 
-pub fn accept(chosen: Invitation) {
+pub fn accept(chosen: Invitation, without: Person? = none) {
   // This is where Back will lead, and an address that names no room moves on as you finish them.
-  router.replace(@invitation.address())
-  if chosen == @invitation { return restart() }
-  enter(chosen)
-  router.push(chosen.address())
+  router.replace(@invitation.address(without: @away))
+  if chosen == @invitation and without == @away { return restart() }
+  enter(chosen, without)
+  router.push(chosen.address(without: @away))
 }
 
-fn enter(chosen: Invitation) {
+fn enter(chosen: Invitation, leaver: Person?) {
   settle()
+  if chosen != @invitation { @venue = chosen.venue() }
   @invitation = chosen
-  @venue = chosen.venue()
-  @game = Game(@venue.puzzle)
+  @game = Game(@venue.puzzle_without(leaver))
   @remark = narrator.opening
   @hint = none
 }
@@ -106,7 +112,7 @@ fn play(moves: [Move]) {
   if moves.is_empty() or before.status != :mingling { return }
   _ = @game.play(moves)
   show(film.shoot(before, moves))
-  if @game.now.party.status == :gone and @invitation is :room(number) {
+  if @game.now.party.status == :gone and @away is none and @invitation is :room(number) {
     progress.record(number, progress.Result {
       has_star: @game.now.repeats == 0,
       turns: @game.now.turns,

@@ -2,6 +2,7 @@
 import unicode
 import ../rules/generator { Crowd }
 import ../rules/puzzle { Puzzle }
+import ./cast { Person }
 import ./evening { chapters }
 
 pub type Invitation = room(Int) | gatecrash(seed: Text, crowd: Crowd)
@@ -25,10 +26,13 @@ pub fn Invitation.from_seed(written: Str, crowd: Crowd) -> Invitation? {
   if seed.is_empty() { none } else { :gatecrash(seed, crowd) }
 }
 
-pub fn Invitation.address(self) -> Href {
-  match self {
-    :room(number) => "?room={number}"
-    :gatecrash(seed, crowd) => "?seed={seed}&crowd={crowd.name}"
+pub fn Invitation.address(self, without: Person? = none) -> Href {
+  match (self, without) {
+    (:room(number), none) => "?room={number}"
+    (:room(number), some(person)) => "?room={number}&without={person.name}"
+    (:gatecrash(seed, crowd), none) => "?seed={seed}&crowd={crowd.name}"
+    (:gatecrash(seed, crowd), some(person)) =>
+      "?seed={seed}&crowd={crowd.name}&without={person.name}"
   }
 }
 
@@ -62,6 +66,12 @@ pub fn Invitation.venue(self) -> Venue {
       puzzle: generator.generate(seed, crowd),
     }
   }
+}
+
+// This is the full room unless `leaver` is one of its guests, and it can be solved without them.
+pub fn Venue.puzzle_without(self, leaver: Person?) -> Puzzle {
+  index = cast.guests(@puzzle.start).find_where(guest => guest == leaver) else return @puzzle
+  @puzzle.without(index) else @puzzle
 }
 
 const manners: List<Text> = [

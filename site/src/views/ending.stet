@@ -15,7 +15,7 @@ pub view Ending() {
   match party.status {
     :mingling => {}
     :cornered(i) => <Cornered by={cast.guest(party, i)}/>
-    :gone => <Escaped/>
+    :gone => if session.away is none { <Escaped/> } else { <Practiced/> }
   }
 }
 
@@ -53,6 +53,19 @@ view Escaped() {
       } else {
         <button class="primary" autofocus on.click={gatecrash_another()}>"Another party"</button>
       }
+    </footer>
+  </section>
+}
+
+view Practiced() {
+  <section class="ending escaped slab">
+    <h2>"That was only practice."</h2>
+    <p>"Out in {session.game.now.turns} turns. It earns no star, and no result is saved."</p>
+    <footer>
+      <button on.click={session.restart()}>"Play again"</button>
+      <button class="primary" autofocus on.click={session.accept(session.invitation)}>
+        "Now with everyone"
+      </button>
     </footer>
   </section>
 }

@@ -1,0 +1,148 @@
+// Practicing with one guest sent home. Room 13 has Bernie at C3, Keith at B4 and Oona at C4.
+import test_tabs { BrowserTab, css, wait }
+import ./helpers {
+  arrows, click_each, follow_hint, label_of, open_quietly, press_each, remark, square_of,
+  waiter_shown,
+}
+
+with test_tabs
+
+const results = "everybody-waves-once.results"
+
+const usual_advice =
+  "The waiter counts as someone behind. Fool a guest, and he follows his chevrons one square."
+
+fn card(tab: BrowserTab) -> Text { tab.texts(css("hgroup p")).join("") }
+
+fn ending(tab: BrowserTab) -> List<Text> { tab.texts(css(".ending :is(h2, p, button)")) }
+
+fn practice_ending(turns: Int) -> List<Text> {
+  [
+    "That was only practice.",
+    "Out in {turns} turns. It earns no star, and no result is saved.",
+    "Play again",
+    "Now with everyone",
+  ]
+}
+
+fn leave_after(tab: BrowserTab, squares: Str) {
+  click_each(tab, squares)
+  tab.click("The door")
+  wait(10s)
+}
+
+// What Rooms says under room 13, and how many stars it shows.
+fn listed_result(tab: BrowserTab) -> (Text, Int) {
+  tab.click("Rooms")
+  shown = (tab.texts(css(".rooms small"))[12], tab.count(css(".rooms .star")))
+  tab.click("Close")
+  shown
+}
+
+test "practice earns no star and saves nothing, and then leads to the full room" {
+  tab = open_quietly("/?room=13&without=keith")
+  leave_after(tab, "C1 C3 C5 C4")
+  expect ending(tab) == practice_ending(18) and tab.count(css(".star")) == 0
+  expect tab.texts(css(".ending .primary")) == ["Now with everyone"]
+  expect listed_result(tab) == ("3 guests", 0) and tab.stored(:local, results) is none
+
+  tab.click("Now with everyone")
+  expect tab.address() == "/?room=13" and tab.is_visible("3 witnesses to go")
+  expect card(tab) == usual_advice and tab.is_disabled("Undo")
+  tab.back()
+  expect card(tab) == "Keith has gone home." and tab.is_visible("2 witnesses to go")
+}
+
+test "a quicker way out in practice leaves the saved result alone" {
+  saved = `{"by_room":[[13,{"has_star":true,"turns":25}]]}`
+  tab = open_quietly("/")
+  tab.store(:local, results, saved)
+  tab.visit("/?room=13&without=bernie")
+  leave_after(tab, "A4 B4 C5 C4")
+  expect ending(tab) == practice_ending(20)
+  expect listed_result(tab) == ("25 turns", 1) and tab.stored(:local, results) == saved
+}
+
+test "the guest stays away through undo, Play again and a reload" {
+  tab = open_quietly("/?room=13&without=bernie")
+  leave_after(tab, "A4 B4 C5 C4")
+  tab.click("Play again")
+  expect tab.is_visible("0 turns") and tab.texts(css(".roster li")) == ["Keith", "Oona"]
+  press_each(tab, "z z")
+  expect tab.texts(css(".roster .pink")) == ["Keith", "Oona"]
+  tab.reload()
+  expect tab.texts(css(".roster li")) == ["Keith", "Oona"] and card(tab) == "Bernie has gone home."
+}
+
+test "those who stay keep their names in the commentary, and when they come to chat" {
+  tab = open_quietly("/?room=13&without=bernie")
+  click_each(tab, "A4 B4")
+  expect remark(tab).contains("waiter") and tab.texts(css(".roster .pink")) == ["Keith"]
+  press_each(tab, "r")
+  click_each(tab, "C5")
+  expect remark(tab) == "Oona is looking right at you."
+  click_each(tab, "C4")
+  expect tab.texts(css(".ending p"))
+    == ["Oona: “There are only nine hundred photos. This is the airport.”"]
+}
+
+test "the hints get you out of room 12 without the Vicar" {
+  set_time_limit(120s)
+  tab = open_quietly("/?room=12&without=vicar")
+  expect card(tab) == "The Vicar has gone home." and tab.is_visible("9 witnesses to go")
+  expect label_of(tab, "C2") == "C2: floor"
+  expect square_of(tab, "tariq") == (3, 1) and square_of(tab, "oona") == (5, 4)
+  expect arrows(tab)[0] == "west" and label_of(tab, "D2") == "D2: Tariq, faces up, shuffles left"
+  for _ in 0..9 { follow_hint(tab) }
+
+  leave_after(tab, "")
+  expect tab.is_visible("That was only practice.")
+}
+
+test "practice in the last room has no farewell, even with every other room finished" {
+  set_time_limit(120s)
+  finished = List.filled_by(18, i => "[{i + 1},\{\"has_star\":true,\"turns\":99}]")
+  tab = open_quietly("/")
+  tab.store(:local, results, "\{\"by_room\":[{finished.join(",")}]}")
+  tab.visit("/?room=18&without=dot")
+  for _ in 0..9 { follow_hint(tab) }
+
+  leave_after(tab, "")
+  turns = tab.texts(css(".turns"))[0].cut(' ').0.to_int() else panic("the turns aren't shown")
+  expect ending(tab) == practice_ending(turns)
+}
+
+test "a seed's room can be practiced too, and its nosy guests stay nosy" {
+  set_time_limit(120s)
+  tab = open_quietly("/?seed=s1&crowd=late&without=keith")
+  expect tab.is_visible("5 witnesses to go") and label_of(tab, "E2") == "E2: floor"
+  expect label_of(tab, "C2").starts_with("C2: Bernie, nosy,")
+  expect label_of(tab, "C3").starts_with("C3: Oona, nosy,")
+  leave_after(tab, "A2 C2 C5 C4 C3 F4 D4 F3 E3")
+  expect ending(tab) == practice_ending(19)
+  tab.click("Now with everyone")
+  expect tab.address() == "/?seed=s1&crowd=late" and tab.is_visible("6 witnesses to go")
+}
+
+test "an address gives the full room if it names no guest there, or one who has to stay" {
+  set_time_limit(120s)
+  tab = open_quietly("/?room=13&without={each("waiter", "femi", "", "you", "oona")}")
+  expect card(tab) == usual_advice and tab.is_visible("3 witnesses to go")
+  expect waiter_shown(tab) == "B2 east"
+  leave_after(tab, "C1 C3 C5 C4 A4 B4")
+  expect tab.count(css(".ending .star")) == 1 and tab.is_visible("Next room")
+  expect listed_result(tab) == ("25 turns", 1)
+}
+
+test "Rooms and Gatecrash lead to full rooms, even from practice in the same one" {
+  tab = open_quietly("/?room=13&without=keith")
+  tab.click("Rooms")
+  tab.click(css(".rooms a", showing: "The After-Party"))
+  expect tab.address() == "/?room=13" and tab.is_visible("3 witnesses to go")
+
+  tab.visit("/?seed=s1&crowd=late&without=keith")
+  tab.click("Gatecrash")
+  tab.type("Seed", "s1")
+  tab.click("Let yourself in")
+  expect tab.address() == "/?seed=s1&crowd=late" and tab.is_visible("6 witnesses to go")
+}

@@ -1,8 +1,8 @@
 // Practicing with one guest sent home. Room 13 has Bernie at C3, Keith at B4 and Oona at C4.
-import test_tabs { BrowserTab, css, wait }
+import test_tabs { BrowserTab, css, role, wait }
 import ./helpers {
   arrows, click_each, follow_hint, label_of, open_quietly, press_each, remark, square_of,
-  waiter_shown,
+  waiter_shown, way_of,
 }
 
 with test_tabs
@@ -145,4 +145,112 @@ test "Rooms and Gatecrash lead to full rooms, even from practice in the same one
   tab.type("Seed", "s1")
   tab.click("Let yourself in")
   expect tab.address() == "/?seed=s1&crowd=late" and tab.is_visible("6 witnesses to go")
+}
+
+fn send_home(tab: BrowserTab, choice: Str) {
+  tab.click("Send one home")
+  tab.click(role(:button, choice))
+}
+
+test "sending Keith home begins the room without him" {
+  tab = open_quietly("/?room=13")
+  expect way_of(tab, "[data-guest='2'] .shuffle") == "east"
+  press_each(tab, "up h")
+  send_home(tab, "Keith")
+  expect tab.address() == "/?room=13&without=keith" and card(tab) == "Keith has gone home."
+  expect tab.is_visible("2 witnesses to go") and tab.is_visible("0 turns")
+  expect tab.is_disabled("Undo") and tab.count(css("dialog, .footprints")) == 0
+  expect ["bernie", "oona", "you"].map(who => square_of(tab, who)) == [(2, 2), (2, 3), (4, 2)]
+  expect tab.count(css("[data-person=keith]")) == 0 and waiter_shown(tab) == "B2 east"
+  expect arrows(tab) == ["east", "west"]
+  tab.back()
+  expect tab.address() == "/?room=13" and tab.is_visible("3 witnesses to go")
+}
+
+test "only one guest is ever away, and each choice is a visit of its own" {
+  tab = open_quietly("/?room=13&without=keith")
+  click_each(tab, "C1 C3")
+  tab.click("Start over")
+  expect tab.texts(css(".roster li")) == ["Bernie", "Oona"]
+
+  send_home(tab, "Bernie")
+  expect square_of(tab, "keith") == (1, 3) and label_of(tab, "C3") == "C3: floor"
+  expect tab.address() == "/?room=13&without=bernie" and tab.is_disabled("Undo")
+
+  tab.back()
+  expect tab.texts(css(".roster li")) == ["Bernie", "Oona"] and card(tab) == "Keith has gone home."
+  expect tab.is_visible("0 turns") and tab.is_disabled("Undo")
+
+  send_home(tab, "Everyone stays")
+  expect tab.texts(css(".roster li")) == ["Bernie", "Keith", "Oona"]
+  expect tab.address() == "/?room=13" and card(tab) == usual_advice
+}
+
+test "choosing the guest who's already away starts over, which can be undone" {
+  tab = open_quietly("/?room=13&without=keith")
+  click_each(tab, "C1 C3")
+  send_home(tab, "Keith")
+  expect tab.is_visible("0 turns") and card(tab) == "Keith has gone home."
+  press_each(tab, "z")
+  expect tab.texts(css(".roster .pink")) == ["Bernie"]
+}
+
+test "the list has every guest but not the waiter, and says who's away and who has to stay" {
+  tab = open_quietly("/?room=13&without=keith")
+  tab.click("Send one home")
+  expect tab.texts(css(".leavers button")) == ["Bernie", "Keith", "Oona"]
+  expect tab.count(css(".leavers button svg")) == 3
+  expect tab.texts(css(".leavers [aria-current]")) == ["Keith"]
+  expect tab.texts(css(".leavers :disabled")) == ["Oona"]
+  expect tab.texts(css(".leavers small")) == ["gone home", "has to stay"]
+  expect not tab.has_text(css("dialog"), "Nobody can be spared")
+}
+
+test "the list says so if the room needs everyone" {
+  tab = open_quietly("/?room=1")
+  tab.click("Send one home")
+  expect tab.texts(css(".leavers :disabled")) == ["Maureen", "Clive", "Priya"]
+  expect tab.has_text(css("dialog"), "Nobody can be spared")
+}
+
+test "a guest can be sent home from a seed's room, whatever is in the seed" {
+  tab = open_quietly("/?seed=s1&crowd=late")
+  send_home(tab, "Keith")
+  expect tab.address() == "/?seed=s1&crowd=late&without=keith"
+    and label_of(tab, "E2") == "E2: floor"
+
+  tab.visit("/?seed=a%26without%3Ddot%20%23&crowd=heaving")
+  tab.click("Send one home")
+  leaver = tab.texts(css(".leavers :enabled"))[0]
+  tab.click(role(:button, leaver))
+  tab.reload()
+  expect tab.texts(css("hgroup h2")) == ["“a&without=dot #”"]
+  expect card(tab) == "{leaver} has gone home." and tab.is_visible("7 witnesses to go")
+}
+
+test "the button and the longest list fit a phone, and a small laptop" {
+  set_time_limit(120s)
+  (width, height) = each((320, 640), (360, 740), (1280, 720))
+  tab = open_quietly("/?room=18&without=vicar")
+  tab.resize(width, height)
+  expect not tab.overflows_horizontally(css("html"))
+  expect not tab.overflows_horizontally(css(".menu > :first-child"))
+  tab.click("Send one home")
+  wait(1s)
+  expect not tab.overflows_horizontally(css("dialog"))
+  for part in ["dialog", "dialog footer"] {
+    box = tab.bounding_box(css(part))
+    expect box.x >= 0.0 and box.x + box.width <= F64(width)
+    expect box.y >= 0.0 and box.y + box.height <= F64(height)
+  }
+}
+
+test "an open list follows Back to a room with fewer guests" {
+  tab = open_quietly("/?room=13")
+  tab.click("Rooms")
+  tab.click(css(".rooms a", showing: "The Long Goodbye"))
+  tab.click("Send one home")
+  expect tab.count(css(".leavers button")) == 10
+  tab.back()
+  expect tab.texts(css(".leavers :enabled")) == ["Bernie", "Keith"]
 }

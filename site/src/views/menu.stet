@@ -5,8 +5,10 @@ import ./gatecrash { Gatecrash }
 import ./help { Help }
 import ./options { Options }
 import ./rooms { Rooms }
+import ./send_home { SendHome }
 
 table Panel | title: Str {
+  send_home | "Send one home"
   rooms     | "Rooms"
   gatecrash | "Gatecrash"
   help      | "How to play"
@@ -21,7 +23,7 @@ pub view Menu() {
   </nav>
   if @open is some(open) {
     <Dialog
-      class.compact={open is :gatecrash | :options}
+      class.compact={open is :send_home | :gatecrash | :options}
       aria-label={open.title}
       on.close={@open = none}
     >
@@ -30,6 +32,7 @@ pub view Menu() {
         <button aria-label="Close" on.click={@open = none}><Icon name={icons.x}/></button>
       </header>
       match open {
+        :send_home => <SendHome on.choose={@open = none}/>
         :gatecrash => <Gatecrash on.choose={@open = none}/>
         :rooms => <Rooms on.choose={@open = none}/>
         :help => <Help/>

@@ -58,6 +58,9 @@ pub view Help() {
     <li>
       "Once everyone is pink, you can squeeze past them and leave by the door. A pink guest can be fooled again, but you earn a star if everybody waves only once."
     </li>
+    <li>
+      "Stuck? Send one home lets you practice the room with one guest fewer, if it can be solved without them. Practice earns no star, and isn't saved."
+    </li>
   </ul>
   <div class="comic newcomers">
     <Strip

@@ -1,6 +1,7 @@
 // The best result in each room of the evening, which the browser remembers.
 import json { Json }
 import storage
+import ./rules/game { Position }
 import ./story/evening
 
 // A star is for a room in which nobody waved twice.
@@ -23,7 +24,11 @@ pub fn first_unfinished_room() -> Int? {
   none
 }
 
-pub fn record(room: Int, latest: Result) {
+pub fn record(room: Int, end: Position) {
+  // Practice never changes a saved result.
+  proved require end.party.away is none
+
+  latest = Result { has_star: end.repeats == 0, turns: end.turns }
   @saved.change(it => {
     edit kept = it.by_room.get_or_insert(room, latest)
     if rank(latest) < rank(kept) { kept = latest }

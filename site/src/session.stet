@@ -113,10 +113,7 @@ fn play(moves: [Move]) {
   _ = @game.play(moves)
   show(film.shoot(before, moves))
   if @game.now.party.status == :gone and @away is none and @invitation is :room(number) {
-    progress.record(number, progress.Result {
-      has_star: @game.now.repeats == 0,
-      turns: @game.now.turns,
-    })
+    progress.record(number, @game.now)
   }
 }
 

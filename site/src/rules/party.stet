@@ -85,6 +85,15 @@ pub fn Party.of(room: Room, you: Square, guests: List<Guest>, waiter: Waiter? = 
 pub fn Party.without(self, leaver: Int) -> Party {
   require @status == :mingling and @away is none and 0 <= leaver < @guests.size
 
+  claim result.room == @room and result.you == @you and result.waiter == @waiter
+  claim result.status == :mingling and result.away == leaver
+  claim result.guests.size == @guests.size - 1
+  claim every i, guest in result.guests {
+    guest == @guests[if i < leaver { i } else { i + 1 }]
+  }
+
+  claim every guest in result.guests { guest.at != @guests[leaver].at }
+
   Party { ..self, guests: @guests[..leaver] + @guests[leaver + 1..], away: leaver }
 }
 
@@ -120,7 +129,7 @@ pub fn Party.is_passable(self, square: Square) -> Bool {
 pub fn Party.play(edit self, move: Move) -> Bool {
   claim if not result { identical(self, old self) }
   claim if old @status != :mingling { not result }
-  claim @room == old @room and @guests.size == old @guests.size
+  claim @room == old @room and @guests.size == old @guests.size and @away == old @away
 
   // A wave is always made, and on the spot. A step takes you one square, if nothing stops it.
   claim if old @status == :mingling {

@@ -28,6 +28,12 @@ pub fn Puzzle.solved(start: Party) -> Puzzle? {
 }
 
 // This is none if the others would be left with no way out.
-pub fn Puzzle.without(self, leaver: Int) -> Puzzle? { Puzzle.solved(@start.without(leaver)) }
+pub fn Puzzle.without(self, leaver: Int) -> Puzzle? {
+  require @start.away is none and 0 <= leaver < @start.guests.size
+
+  claim if result is some(puzzle) { puzzle.start == @start.without(leaver) }
+
+  Puzzle.solved(@start.without(leaver))
+}
 
 fn wave_count(moves: [Move]) -> Int { moves.count(move => move is :wave(_)) }

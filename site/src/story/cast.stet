@@ -1,6 +1,6 @@
 // Who is at the party. None of this affects the rules.
 import ../rules/grid { Square }
-import ../rules/party { Party }
+import ../rules/party { Move, Party }
 import ../rules/room { Room }
 
 pub type Hair = bun | quiff | bob | curls | tufts | cap | party_hat | parting
@@ -40,9 +40,28 @@ pub fn guests(party: Party) -> List<Person> {
   List.filled_by(party.guests.size, i => guest(party, i))
 }
 
-pub fn gone_home(party: Party) -> Person? { invited(party.room, try party.away) }
+pub fn gone_home(party: Party) -> Person? {
+  claim (result is none) == (party.away is none)
+
+  invited(party.room, try party.away)
+}
 
 // The guest or the waiter on this square.
 pub fn standing_on(party: Party, square: Square) -> Person? {
   if party.waiter?.at == square { :waiter } else { guest(party, try party.guest_at(square)) }
+}
+
+// Nobody who stays takes on another's name or face.
+pub proof fn faces_are_kept(full: Party, leaver: Int, was: Int, now: Int) {
+  require full.status == :mingling and full.away is none and 0 <= leaver < full.guests.size
+  require 0 <= was < full.guests.size and 0 <= now < full.guests.size - 1
+
+  spec rest = full.without(leaver)
+  claim if rest.guests[now].at == full.guests[was].at { guest(rest, now) == guest(full, was) }
+}
+
+// No move changes anyone's face, or brings back a guest who has gone home.
+pub proof fn faces_last(before: Party, move: Move, i: Int) {
+  claim guest(before.after_one(move), i) == guest(before, i)
+  claim gone_home(before.after_one(move)) == gone_home(before)
 }

@@ -70,6 +70,9 @@ pub fn Invitation.venue(self) -> Venue {
 
 // This is the full room unless `leaver` is one of its guests, and it can be solved without them.
 pub fn Venue.puzzle_without(self, leaver: Person?) -> Puzzle {
+  claim if leaver is none { result == @puzzle }
+  claim result == @puzzle or cast.gone_home(result.start) == leaver
+
   index = cast.guests(@puzzle.start).find_where(guest => guest == leaver) else return @puzzle
   @puzzle.without(index) else @puzzle
 }

@@ -58,10 +58,12 @@ These are proved, for every call that returns:
 - `Game.play`, which the page plays through, makes each move by those rules, in order. A wave or a step takes one turn, and a bump takes none. A repeat, which costs the star, is counted exactly when a pink guest is fooled.
 - Starting over gives the room as it began, with no turns or repeats.
 - After any run of moves and fresh starts, however long, undoing each puts back the whole game, including the score. Undoing everything gets you to the start.
+- Sending a guest home takes away just that guest. The others keep their names, faces, squares, facings, favored hands and nosiness, and the furniture, the door, the waiter and you start as they did. No move changes a face, or brings the guest back.
+- `progress.record`, which saves results, is never given a game in which a guest is away.
 
-**That a room can be solved is checked each time one is made.** The page only plays a `Puzzle`, and it's proved that there's no way to make one without a solution that gets you out, with one wave for each witness, and that a room with such a solution in hand is never refused. A test solves all eighteen rooms. If a seed's drafts all failed it would get a spare room, though no seed that we've tried does.
+**That a room can be solved is checked each time one is made.** The page only plays a `Puzzle`, and it's proved that there's no way to make one without a solution that gets you out, with one wave for each witness, and that a room with such a solution in hand is never refused. A room with a guest away is a `Puzzle` too. A test solves all eighteen rooms. If a seed's drafts all failed it would get a spare room, though no seed that we've tried does.
 
-The proofs stop at `Game`. They take the table of tall and low furniture as given, and say nothing of how a key or a click becomes a move, or of what's drawn. These are only tested:
+Apart from the faces and that rule on saving, the proofs stop at `Game`. They take the table of tall and low furniture as given, and say nothing of how a key or a click becomes a move, or of what's drawn. These are only tested:
 
 - **That you can get to the door once everyone is pink.** Every order of one wave each is tried, in the eighteen rooms and in forty from seeds.
 - **That the picture shows the position, and its arrows are right.** One test plays all eighteen rooms through the page, and checks each shuffle against the way that its arrow was turned. Another plays four rooms at random, with undo, starting over and pink guests fooled again, and reads the picture back as it goes, including the waiter's heading and the nosy guests.
@@ -70,6 +72,8 @@ The proofs stop at `Game`. They take the table of tall and low furniture as give
 - **That a click walks the shortest way, and a hint gives up only when there's no way out with one wave each.** Both are compared with a search of every move, in small rooms.
 - **That rooms 13 to 18 need their new people.** Every order of one wave each is tried with the waiter held still, and with nobody nosy.
 - **That the waiter moves and a nosy guest turns in a Late room.** The generator refuses a draft that could earn its star without either, and a test follows the hints through sixty rooms. In Chromium, making one took about 0.1 s, and the slowest of a hundred took 0.2 s. No test times it.
+- **That a guest has to stay only if the room needs them.** Every order of one wave each is tried without each guest, in the eighteen rooms and in twenty from seeds. The list solves the room without each guest as it opens. In Chromium that took about 0.5 s in room 12, and at most 0.25 s in the 23 other rooms that were tried. No test times it.
+- That `without=` and the list send home the guest that they name, what the card and the ending say in practice, and that the list fits a phone.
 - That the generator finishes, which furniture is tall, the order in which a wave's results are shown, a wave during a pause, how a typed seed is read, Back and Forward, stars and saved results.
 
 The tests run the code that makes the sound, but can't hear it.
@@ -78,10 +82,10 @@ The tests run the code that makes the sound, but can't hear it.
 
 | In site/src | What it has |
 |-|-|
-| rules/ | The game, the solver and the generator, with all of the claims. Start with party.stet |
+| rules/ | The game, the solver and the generator, with most of the claims. Start with party.stet |
 | story/ | The rooms, the guests, and the frames, words and notes that a move is spun out into |
 | art/ | The plasticine |
 | views/ | The board, the buttons and the dialogs |
 | session.stet | The game in play. A move takes effect at once, and the picture catches up |
 
-It uses Stet's look, icons, dialog and shortcuts. Undo keeps a plain list, since extra/undo hides its steps from claims and forgets the oldest. It leaves out toasts, since the commentary has to stay under the room until the next move, and tooltips, since a finger can't hover and the buttons say what they do.
+It uses Stet's look, icons, dialog and shortcuts. Undo keeps a plain list, since extra/undo hides its steps from claims and forgets the oldest. It leaves out toasts, since the commentary has to stay under the room until the next move, and tooltips, since a finger can't hover and the buttons say what they do. Send one home is a dialog like its neighbors, and not one of Stet's menus, since it's a grid of faces with some words to explain it.

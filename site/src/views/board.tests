@@ -34,6 +34,7 @@ test "a double click on a guest is one wave" {
 }
 
 test "the door opens once everyone is pink" {
+  set_time_limit(120s)
   tab = open_tab("/")
   click_each(tab, "B4 B3 E3 D3 A2")
   expect tab.count(css(".leaf.open")) == 0

@@ -6,6 +6,7 @@ Click the floor to walk, a guest to wave, and the door to leave. Or step with th
 
     stet run --watch       # serves it at http://127.0.0.1:8080
     stet test --scripts    # needs Node 22.15 or later, and Chromium
+    slow/marks.sh          # reads the arrows off screenshots, in just over a minute
     stet prove
     stet release           # writes the site to site/dist
 
@@ -67,7 +68,7 @@ Apart from the faces and that rule on saving, the proofs stop at `Game`. They ta
 
 - **That you can get to the door once everyone is pink.** Every order of one wave each is tried, in the eighteen rooms and in forty from seeds.
 - **That the picture shows the position, and its arrows are right.** One test plays all eighteen rooms through the page, and checks each shuffle against the way that its arrow was turned. Another plays four rooms at random, with undo, starting over and pink guests fooled again, and reads the picture back as it goes, including the waiter's heading and the nosy guests.
-- **That each arrow can be seen.** site/test/marks.sh recognizes the pink arrows and crosses by their pixels, in screenshots of room 12: on a laptop and a phone, during a pause, beside a hint and with everyone pink. It reads room 18 too, at the start and halfway through. `stet test` lists those tests as not run, since it's the script that runs them. A dotted arrow and the waiter's chevrons are checked only for the way that they're turned.
+- **That each arrow can be seen.** slow/marks.sh recognizes the pink arrows and crosses by their pixels, in screenshots of room 12: on a laptop and a phone, during a pause, beside a hint and with everyone pink. It reads room 18 too, at the start and halfway through. `stet test` lists those tests as not run, since it's the script that runs them. A dotted arrow and the waiter's chevrons are checked only for the way that they're turned.
 - **That a shared link keeps its room.** The rooms of 23 seeds are recorded for all four crowds, and a few more are written out or read back through their addresses. A change that touched only other seeds would be missed.
 - **That a click walks the shortest way, and a hint gives up only when there's no way out with one wave each.** Both are compared with a search of every move, in small rooms.
 - **That rooms 13 to 18 need their new people.** Every order of one wave each is tried with the waiter held still, and with nobody nosy.

@@ -47,35 +47,35 @@ Rooms 1 to 12, saved results and the rooms of the other three crowds have to sta
 
 ## The rules, and how they're kept
 
-These are proved, for every call that returns:
+These rules are proved:
 
 - A wave fools a guest exactly when they face you, you can see them, and a guest or the waiter stands in line behind them. With nobody behind them, they come to chat. That finishes you, and nothing else does.
-- A fooled guest turns pink and moves one square sideways, in the direction that `Party.shuffle` gave beforehand. That's the side that they favor if it's free, or else the other. They stay put only if both sides are blocked. Where you stand makes no difference to that direction.
+- A fooled guest turns pink and moves one square sideways, to the side that they favor if it's free, or else to the other. They stay put only if both sides are blocked. Where you stand makes no difference to that direction.
 - The waiter then goes one square the way he's heading, or turns right round if a wall, furniture, a guest or you is there. Nothing else turns him, and nothing else moves him but your squeezing past.
 - Each other nosy guest who can then see the fooled guest turns to face them, and keeps their square, their color and the hand that they favor. No other guest changes.
 - A step takes you one square that way whenever it's free. If a guest or the waiter is there and every guest is pink, the two of you change places. Otherwise you stay where you are. A wave never moves you. Once you're finished or have left, no move does anything.
 - Nobody ever shares a square, or stands on furniture or outside the room.
 - You leave exactly when you step up from the doormat with everyone pink.
-- `Game.play`, which the page plays through, makes each move by those rules, in order. A wave or a step takes one turn, and a bump takes none. A repeat, which costs the star, is counted exactly when a pink guest is fooled.
+- A game makes each move by those rules, in order. A wave or a step takes one turn, and a bump takes none. A repeat is counted exactly when a pink guest is fooled again.
 - Starting over gives the room as it began, with no turns or repeats.
 - After any run of moves and fresh starts, however long, undoing each puts back the whole game, including the score. Undoing everything gets you to the start.
 - Sending a guest home takes away just that guest. The others keep their names, faces, squares, facings, favored hands and nosiness, and the furniture, the door, the waiter and you start as they did. No move changes a face, or brings the guest back.
-- `progress.record`, which saves results, is never given a game in which a guest is away.
+- A game in which a guest is away is never saved as a result.
 
-**That a room can be solved is checked each time one is made.** The page only plays a `Puzzle`, and it's proved that there's no way to make one without a solution that gets you out, with one wave for each witness, and that a room with such a solution in hand is never refused. A room with a guest away is a `Puzzle` too. A test solves all eighteen rooms. If a seed's drafts all failed it would get a spare room, though no seed that we've tried does.
+**That a room can be solved is checked each time one is made.** A search proposes a way out, with one wave for each witness, and the check plays it through. It's proved that no room can be played without passing that check, even with a guest away, and that the check never refuses a good way out. The search itself is only tested, so it isn't proved to find a way out whenever there is one. A test solves all eighteen rooms. If a seed's drafts all failed it would get a spare room, though no seed that we've tried does.
 
-Apart from the faces and that rule on saving, the proofs stop at `Game`. They take the table of tall and low furniture as given, and say nothing of how a key or a click becomes a move, or of what's drawn. These are only tested:
+The proofs don't cover how a key, a click or an address becomes a move or a room, or what's drawn. Nor do they rule out a crash or a hang. These are only tested:
 
 - **That you can get to the door once everyone is pink.** Every order of one wave each is tried, in the eighteen rooms and in forty from seeds.
 - **That the picture shows the position, and its arrows are right.** One test plays all eighteen rooms through the page, and checks each shuffle against the way that its arrow was turned. Another plays four rooms at random, with undo, starting over and pink guests fooled again, and reads the picture back as it goes, including the waiter's heading and the nosy guests.
-- **That each arrow can be seen.** slow/marks.sh recognizes the pink arrows and crosses by their pixels, in screenshots of room 12: on a laptop and a phone, during a pause, beside a hint and with everyone pink. It reads room 18 too, at the start and halfway through. `stet test` lists those tests as not run, since it's the script that runs them. A dotted arrow and the waiter's chevrons are checked only for the way that they're turned.
+- **That each arrow can be seen.** slow/marks.sh recognizes the pink arrows and crosses by their pixels, in screenshots of room 12: on a laptop and a phone, during a pause, beside a hint and with everyone pink. It reads room 18 too, at the start and halfway through. That script has to be run by hand, and `stet test` lists its tests as not run. A dotted arrow and the waiter's chevrons are checked only for the way that they're turned.
 - **That a shared link keeps its room.** The rooms of 23 seeds are recorded for all four crowds, and a few more are written out or read back through their addresses. A change that touched only other seeds would be missed.
 - **That a click walks the shortest way, and a hint gives up only when there's no way out with one wave each.** Both are compared with a search of every move, in small rooms.
 - **That rooms 13 to 18 need their new people.** Every order of one wave each is tried with the waiter held still, and with nobody nosy.
 - **That the waiter moves and a nosy guest turns in a Late room.** The generator refuses a draft that could earn its star without either, and a test follows the hints through sixty rooms. In Chromium, making one took about 0.1 s, and the slowest of a hundred took 0.2 s. No test times it.
 - **That a guest has to stay only if the room needs them.** Every order of one wave each is tried without each guest, in the eighteen rooms and in twenty from seeds. The list solves the room without each guest as it opens. In Chromium that took about 0.5 s in room 12, and at most 0.25 s in the 23 other rooms that were tried. No test times it.
 - That `without=` and the list send home the guest that they name, what the card and the ending say in practice, and that the list fits a phone.
-- That the generator finishes, which furniture is tall, the order in which a wave's results are shown, a wave during a pause, how a typed seed is read, Back and Forward, stars and saved results.
+- That the generator finishes, which furniture is tall, the order in which a wave's results are shown, a wave during a pause, how a typed seed is read, Back and Forward, that a repeat costs the star, and that your best result is the one that's kept.
 
 The tests run the code that makes the sound, but can't hear it.
 

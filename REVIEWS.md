@@ -34,3 +34,40 @@ I drove the built site in Chromium, and in no other browser. I didn't listen to 
 - **Doing things twice or in haste:** double clicks on Next room, Take it back and the lists, a doubled wave during a pause, sending a guest home during one, and Back and Forward.
 - **Odd text:** 29 typed seeds, each reloaded from its address, and 14 odd addresses, including a seed of 7,500 characters.
 - **The look:** a laptop, dark mode, and a phone upright and on its side. slow/marks.sh passes.
+
+## 2027-01-08, of 4575bad
+
+This one looked where the review above didn't. There's one small bug, in the layout. The code hasn't changed, so the bug in typed seeds is still open too.
+
+### The bug: zooming in shrinks the room, until it vanishes
+
+Open `?room=1` in a window of 1366 by 768, which leaves 681 pixels of height for the page, and zoom the browser in.
+
+| Zoom | A square's width on the screen |
+|-|-|
+| 100% | 93 pixels |
+| 200% | 71 |
+| 250% | 48 |
+| 300% | 8, so the whole room is smaller than the Hint button |
+
+With 650 pixels of height, as under a bookmarks bar, there's no room at all at 300%. The page has its title, the commentary and the buttons, and scrolling doesn't make the room any bigger. A small window does the same with no zoom: at 360 by 300, about half of a phone's split screen, a square is 6 pixels wide.
+
+The room should stay big enough to play, even if the page then has to scroll. SPEC.md says that the way a guest will shuffle "is always visible beforehand", and someone who zooms in is trying to see it better.
+
+### For the owner to decide
+
+- **A hasty wave can send the waiter against the chevrons that were showing.** In room 18, click G3 F3 B1 B2 B2 C2 B6 B4 B4 C4 C6 C5 G5 F5 F5 F4 B6. Then click Dot at E6, and during her pause the Vicar at B5. The waiter at G3 points down as you click, and walks up. His chevrons flip just after the click, with no remark. README.md's rule for holding a wave back allows this, but the after-party's ticket said that he "never walks any way but the one shown beforehand". It's rare: my search of the four rooms with a waiter found it only in room 18, with a pink guest fooled again.
+- **A click on a nosy guest's plume goes to the square behind them.** In room 15, click C1 and then Maureen's purple plume. You walk to C2 and spend a turn, and don't wave. In rooms 16 and 18, about a quarter of each nosy guest's figure belongs to another square.
+- **Holding H down ties up room 12.** After two seconds of key repeats, the page took five more to answer the next key.
+
+### What I tried
+
+I drove the released site in Chromium, with mouse, key and touch events. Phones, time zones and languages were emulated, and I didn't listen to the sound.
+
+- **Many more seeds,** in a scratch test: 20,000 Cosy, 5,000 Lively, 3,000 Heaving and 3,000 Late. None panicked, got the spare room or lacked a guest. In every Late room the hints turned everyone pink, the waiter moved and a nosy guest turned.
+- **Keys and focus:** the game's keys with each of the five dialogs open, after it closes, and after Undo disables itself, and Caps Lock. No key reached the game from a dialog, or was lost afterwards.
+- **Addresses:** the site served from a subfolder and as index.html, with a fragment, a tracking parameter or a stray full stop, and Back from each.
+- **Saving:** coming back to a page that the browser had cached while another tab saved a result and an option, and leaving straight after the door. Nothing was lost. With Sound off, no note is played.
+- **A long game:** 3,000 steps in room 18 and 3,000 undos. It didn't slow down, grew by 1.5 MB, and ended at the start.
+- **A processor four times slower:** in rooms 12 and 18 and two from seeds, a hint took at most 0.5 s, and Send one home at most 1.8 s to open.
+- **The rest:** the ways out in the ticket's cases 2, 3, 6 and 7, double clicks and taps on the menu, Today's date in three time zones and languages, and high contrast with reduced motion.

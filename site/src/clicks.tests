@@ -1,6 +1,11 @@
 // Clicks on points of the picture, as a mouse does. That takes Chromium, which knows what's there.
-import test_tabs { BrowserTab, css, wait }
-import ./helpers { click_each, is_pink, open_quietly, press_each, remark, square_of }
+import test_tabs { BoundingBox, BrowserTab, css, wait }
+import ./helpers { click_each, is_pink, open_quietly, play, press_each, remark, square_of }
+import ./rules/grid { Direction, Square }
+import ./rules/party { Party }
+import ./rules/walk { Reach }
+import ./story/cast { Person }
+import ./story/evening { chapters }
 
 with test_tabs
 
@@ -50,4 +55,81 @@ test "a click on a guest doesn't fool the one who's standing between you" {
   click_each(tab, "C5 C3")
   expect not is_pink(tab, "oona") and tab.is_visible("4 turns")
   expect remark(tab) == "Oona is in the way, and would think that you meant them."
+}
+
+fn people(party: Party) -> List<(Person, Square)> {
+  party.room.squares().filter_map(square => {
+    (if square == party.you { Person.you } else { try cast.standing_on(party, square) }, square)
+  })
+}
+
+fn box_has(box: BoundingBox, x: F64, y: F64) -> Bool {
+  box.x <= x <= box.x + box.width and box.y <= y <= box.y + box.height
+}
+
+// The middle of each lump of someone that sticks out of their square, in the window's pixels. That
+// leaves out any that a mark or a nearer person may be covering.
+fn overhangs(tab: BrowserTab, party: Party, person: Person, square: Square) -> List<(F64, F64)> {
+  nearer = people(party).filter(((other, at)) => other != person and at.y >= square.y)
+  covers = nearer.map(((other, _)) => "[data-person={other.name}] .clay") + [".edge", ".blocked"]
+  hidden = tab.bounding_boxes(css(covers.join(", ")))
+  floor = tab.bounding_box(css("[data-square={square.label()}] rect"))
+  tab.bounding_boxes(css("[data-person={person.name}] .crease"))
+    .map(lump => (lump.x + lump.width / 2.0, lump.y + lump.height / 2.0))
+    .filter(((x, y)) => not box_has(floor, x, y) and not hidden.any(box => box_has(box, x, y)))
+}
+
+// What has come of a click, which is then taken back. `turns` is how many there were before it.
+fn outcome(tab: BrowserTab, turns: [Text]) -> Text {
+  wait(10s)
+  (now, said) = (tab.texts(css(".turns")), remark(tab))
+  if now != turns { press_each(tab, "z") }
+
+  // There's furniture on A1, so this leaves a remark that no click on a person would.
+  tab.press_in(css("[data-square=A1]"), "enter")
+  "{now.join("")}: {said}"
+}
+
+test "whatever sticks out of someone's square, a click on it does what choosing them does" {
+  set_time_limit(300s)
+  (number, eighths) = each((16, 0), (17, 4), (18, 0), (18, 7))
+  puzzle = chapters[number - 1].puzzle()
+  moves = puzzle.solution[..puzzle.solution.size * eighths / 8]
+  party = puzzle.start.after(moves)
+  tab = open_still("/?room={number}")
+  play(tab, moves)
+  turns = tab.texts(css(".turns"))
+  _ = outcome(tab, turns)
+  for (person, square) in people(party) {
+    if person != :you { tab.press_in(css("[data-square={square.label()}]"), "enter") }
+    due = outcome(tab, turns)
+    points = overhangs(tab, party, person, square)
+    expect not points.is_empty() or person != :you
+    for (x, y) in points {
+      page = tab.bounding_box(css("main"))
+      tab.point_at(css("main"), x - page.x, y - page.y)
+      tab.pointer_down()
+      tab.pointer_up()
+      expect (person, outcome(tab, turns)) == (person, due)
+    }
+  }
+}
+
+test "wherever you stand, a click on someone fools nobody else, and brings nobody else over" {
+  set_time_limit(300s)
+  number = each(13, 14, 17)
+  party = chapters[number - 1].start
+  tab = open_quietly("/?room={number}")
+  for from in Reach(party).squares() {
+    if Direction.all.all(way => party.reaction(from, way) is not :fooled(_)) { continue }
+    click_each(tab, from.label())
+    turns = tab.texts(css(".turns"))
+    for (person, square) in people(party) {
+      if person == :you or from.direction_to(square) is none { continue }
+      click_each(tab, square.label())
+      expect tab.texts(css(".roster .pink")).all(name => name == person.called)
+      expect tab.texts(css(".cornered p")).all(chat => chat.starts_with(person.called))
+      _ = outcome(tab, turns)
+    }
+  }
 }

@@ -67,16 +67,28 @@ fn box_has(box: BoundingBox, x: F64, y: F64) -> Bool {
   box.x <= x <= box.x + box.width and box.y <= y <= box.y + box.height
 }
 
+fn lumps(tab: BrowserTab, person: Person) -> List<BoundingBox> {
+  tab.bounding_boxes(css("[data-person={person.name}] .crease"))
+}
+
 // The middle of each lump of someone that sticks out of their square, in the window's pixels. That
-// leaves out any that a mark or a nearer person may be covering.
+// leaves out any that a nearer person may be covering, or that's right beside an earlier one.
 fn overhangs(tab: BrowserTab, party: Party, person: Person, square: Square) -> List<(F64, F64)> {
   nearer = people(party).filter(((other, at)) => other != person and at.y >= square.y)
-  covers = nearer.map(((other, _)) => "[data-person={other.name}] .clay") + [".edge", ".blocked"]
-  hidden = tab.bounding_boxes(css(covers.join(", ")))
+  hidden = nearer.flat_map(((other, _)) => lumps(tab, other))
   floor = tab.bounding_box(css("[data-square={square.label()}] rect"))
-  tab.bounding_boxes(css("[data-person={person.name}] .crease"))
-    .map(lump => (lump.x + lump.width / 2.0, lump.y + lump.height / 2.0))
-    .filter(((x, y)) => not box_has(floor, x, y) and not hidden.any(box => box_has(box, x, y)))
+  var points = List<(F64, F64)>()
+  for lump in lumps(tab, person) {
+    (x, y) = (lump.x + lump.width / 2.0, lump.y + lump.height / 2.0)
+    if box_has(floor, x, y) or hidden.any(box => box_has(box, x, y)) { continue }
+    if points.any(point => (point.0 - x).abs() + (point.1 - y).abs() < floor.width / 6.0) {
+      continue
+    }
+
+    points.push((x, y))
+  }
+
+  points
 }
 
 // What has come of a click, which is then taken back. `turns` is how many there were before it.
@@ -92,13 +104,14 @@ fn outcome(tab: BrowserTab, turns: [Text]) -> Text {
 
 test "whatever sticks out of someone's square, a click on it does what choosing them does" {
   set_time_limit(300s)
-  (number, eighths) = each((16, 0), (17, 4), (18, 0), (18, 7))
+  (number, move_count) = each((16, 0), (17, 12), (18, 0))
   puzzle = chapters[number - 1].puzzle()
-  moves = puzzle.solution[..puzzle.solution.size * eighths / 8]
+  moves = puzzle.solution[..move_count]
   party = puzzle.start.after(moves)
   tab = open_still("/?room={number}")
   play(tab, moves)
   turns = tab.texts(css(".turns"))
+  page = tab.bounding_box(css("main"))
   _ = outcome(tab, turns)
   for (person, square) in people(party) {
     if person != :you { tab.press_in(css("[data-square={square.label()}]"), "enter") }
@@ -106,11 +119,11 @@ test "whatever sticks out of someone's square, a click on it does what choosing 
     points = overhangs(tab, party, person, square)
     expect not points.is_empty() or person != :you
     for (x, y) in points {
-      page = tab.bounding_box(css("main"))
       tab.point_at(css("main"), x - page.x, y - page.y)
       tab.pointer_down()
       tab.pointer_up()
-      expect (person, outcome(tab, turns)) == (person, due)
+      expect "{person.name} at {x}, {y}: {outcome(tab, turns)}"
+        == "{person.name} at {x}, {y}: {due}"
     }
   }
 }

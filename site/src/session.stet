@@ -68,7 +68,8 @@ fn enter(chosen: Invitation, leaver: Person?) {
 
 pub fn step(direction: Direction) { play([:step(direction)]) }
 
-pub fn wave(direction: Direction) {
+// A wave that's `meant` for one person isn't made if someone else would answer it.
+pub fn wave(direction: Direction, meant: Person? = none) {
   // A double click would otherwise wave at the person behind, which is usually the end of you, or
   // go ahead with a wave that has just been held back.
   is_still_waving =
@@ -76,9 +77,12 @@ pub fn wave(direction: Direction) {
   if is_still_waving { return }
 
   party = @game.now.party
-  if party.status == :mingling
-      and film.news_for_wave(@frame.party, party, direction) is some(news) {
+  if party.status != :mingling { return }
+  watcher = party.watcher(direction).map(i => cast.guest(party, i))
+  if film.news_for_wave(@frame.party, party, direction) is some(news) {
     show([Frame.still(party, direction, :hesitate(news))])
+  } else if meant is not none and watcher != meant and watcher is some(other) {
+    @remark = "{other.called} is in the way, and would think that you meant them."
   } else {
     play([:wave(direction)])
   }
@@ -87,9 +91,10 @@ pub fn wave(direction: Direction) {
 // A click on someone waves at them, and a click on the floor walks there. It goes by the picture,
 // since that's what the person was aiming at.
 pub fn choose(square: Square) {
+  if square == @frame.party.you { return }
   person = cast.standing_on(@frame.party, square) else return walk(square)
   if @game.now.party.you.direction_to(square) is some(direction) {
-    wave(direction)
+    wave(direction, meant: person)
   } else {
     @remark = "{person.called} isn't in your row or column."
   }

@@ -9,21 +9,27 @@ import ./marks
 import ./scenery
 import ./staging { Actor }
 
-// The children go over the guests, and under their arrows, which nothing may cover.
-pub view Scene(frame: Frame, paint: Literal, children: view()) {
-  live room = frame.party.room
+// All that's behind or under the people and the furniture.
+pub view Backdrop(party: Party, paint: Literal) {
+  live room = party.room
+
+  <scenery.Walls room={@room} paint={paint}/>
+  <scenery.Floor room={@room}/>
+  <g transform="translate({layout.ground(@room.doormat()).0} 0)">
+    <scenery.Door is_open={party.is_all_pink()}/>
+  </g>
+  if party.status == :mingling { <Sightlines party={party}/> }
+}
+
+// `person` draws someone as a Performer. The children go over the guests, and under their arrows,
+// which nothing may cover.
+pub view Foreground(frame: Frame, person: view(Actor), children: view()) {
   party = frame.party
 
   <g
     style.--mingling={if frame.beat is :reply(_, :pause | :glance) { "paused" } else { "running" }}
   >
-    <scenery.Walls room={@room} paint={paint}/>
-    <scenery.Floor room={@room}/>
-    <g transform="translate({layout.ground(@room.doormat()).0} 0)">
-      <scenery.Door is_open={party.is_all_pink()}/>
-    </g>
-    if party.status == :mingling { <Sightlines party={party}/> }
-    <Occupants frame={frame}/>
+    <Occupants frame={frame} person={person}/>
     children()
     for i, guest in party.guests key i {
       if party.status != :mingling { continue }
@@ -62,7 +68,7 @@ view Sightlines(party: Party) {
 }
 
 // Rows are drawn from the back, so that nearer things cover farther ones.
-view Occupants(frame: Frame) {
+view Occupants(frame: Frame, person: view(Actor)) {
   room = frame.party.room
   actors = staging.everyone(frame).sorted_by(actor => actor.at.1)
 
@@ -73,12 +79,12 @@ view Occupants(frame: Frame) {
       </g>
     }
     for actor in actors if actor.at.1 / layout.square_depth == row key actor.person {
-      <Performer actor={actor}/>
+      person(actor)
     }
   }
 }
 
-view Performer(actor: Actor) {
+pub view Performer(actor: Actor) {
   <g class="actor" data-person={actor.person.name} transform="translate({actor.at.0} {actor.at.1})">
     // The key starts the motion again at each new square.
     <g

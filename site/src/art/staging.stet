@@ -1,4 +1,5 @@
 // Works out where everyone stands in a frame, and how.
+import ../rules/grid { Square }
 import ../rules/party { Party, Waiter }
 import ../story/cast { Person }
 import ../story/film { Act, Frame }
@@ -17,7 +18,7 @@ pub type Motion =
   | swiveling
 
 // The motion is between `at` and `other_end`, which is measured from it.
-pub data Actor { person: Person, pose: Pose, at: (Int, Int), other_end: (Int, Int), motion: Motion }
+pub data Actor { person: Person, square: Square, pose: Pose, at: (Int, Int), other_end: (Int, Int), motion: Motion }
 
 pub fn everyone(frame: Frame) -> List<Actor> {
   var actors = List.filled_by(frame.party.guests.size, i => guest(frame, i))
@@ -48,6 +49,7 @@ fn you(frame: Frame) -> Actor {
   (mood, arm) = your_manner(frame)
   Actor {
     person: :you,
+    square: party.you,
     pose: Pose { facing: frame.heading, mood, arm },
     at,
     other_end: offset(at, layout.ground(other_square)),
@@ -76,6 +78,7 @@ fn waiter(frame: Frame, now: Waiter, earlier: Waiter) -> Actor {
 
   Actor {
     person: :waiter,
+    square: now.at,
     pose: Pose { facing: now.heading, mood: :aloof },
     at,
     other_end: offset(at, layout.ground(earlier.at)),
@@ -96,6 +99,7 @@ fn guest(frame: Frame, index: Int) -> Actor {
 
   Actor {
     person: cast.guest(frame.party, index),
+    square: frame.party.guests[index].at,
     pose: guest_pose(frame, index),
     at,
     other_end: offset(at, place(frame.earlier, index)),

@@ -8,7 +8,10 @@
   -webkit-tap-highlight-color: transparent;
 }
 
-.target { fill: transparent; cursor: pointer; outline: none }
+/* Of all that's drawn over the squares, only the people take clicks. */
+.foreground, .foreground rect { pointer-events: none }
+.target { cursor: pointer; outline: none; pointer-events: auto }
+rect, .landing { fill: transparent }
 .landing { stroke-width: 3; stroke-dasharray: 7 6; stroke-linecap: round; pointer-events: none }
 
 @media (hover: hover) {

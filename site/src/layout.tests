@@ -1,6 +1,6 @@
 // The page in small windows, which is also what zooming in gives it.
-import test_tabs { BrowserTab, css, wait }
-import ./helpers { open_quietly, remark }
+import test_tabs { BoundingBox, BrowserTab, css, wait }
+import ./helpers { click_each, open_quietly, remark }
 
 with test_tabs
 
@@ -30,4 +30,85 @@ test "a laptop that isn't zoomed in, and an upright phone, give the room the spa
   tab = open_quietly("/?room=1")
   tab.resize(width, height)
   expect square_width(tab).round() == due
+}
+
+// These are on both sides of each width at which the layout changes, with room for a scroll bar.
+const widths = [320, 400, 527, 528, 831, 832, 1366]
+const heights = [60, 227, 340, 480, 900]
+
+fn is_within(inner: BoundingBox, outer: BoundingBox) -> Bool {
+  inner.x >= outer.x
+    and inner.y >= outer.y
+    and inner.x + inner.width <= outer.x + outer.width
+    and inner.y + inner.height <= outer.y + outer.height
+}
+
+// Each of these parts is somewhere that scrolling down gets to, and none covers another.
+fn check_reachable(tab: BrowserTab, parts: Str) {
+  expect not tab.overflows_horizontally(css("html"))
+  page = tab.bounding_box(css("main"))
+  boxes = tab.bounding_boxes(css(parts))
+  for i, box in boxes {
+    expect is_within(box, page) and not boxes[..i].any(other => other.overlaps(box))
+  }
+}
+
+test "in any window, a square is 32 pixels wide, and the room and the buttons can be reached" {
+  set_time_limit(300s)
+
+  // These are the smallest room, the squarest, the largest and one with the longest of titles.
+  tab = open_quietly(
+    "/?{each("room=1", "room=13", "room=18", "seed={"w".repeat(40)}&crowd=heaving")}"
+  )
+  for width in widths {
+    for height in heights {
+      tab.resize(width, height)
+      expect (width, height, min(square_width(tab), 32.0)) == (width, height, 32.0)
+      check_reachable(tab, ".board, .remark, button, .masthead, .briefing")
+    }
+  }
+}
+
+test "in any window, the card that ends a game can be reached, and covers no button" {
+  set_time_limit(300s)
+  tab = open_quietly("/?room=1")
+  tab.set_reduced_motion(true)
+  if each(true, false) {
+    click_each(tab, "B4 B3 E3 D3 A2 B2")
+    tab.click("The door")
+    wait(10s)
+  } else {
+    click_each(tab, "B4 B3 C4 C3")
+  }
+
+  expect tab.is_visible(css(".ending"))
+  for width in widths {
+    for height in heights {
+      tab.resize(width, height)
+      check_reachable(tab, ".ending, .controls button, .menu button")
+      expect not tab.overflows_horizontally(css(".ending"))
+    }
+  }
+}
+
+test "in a small window, each dialog fits, and its last control can be clicked" {
+  set_time_limit(300s)
+  (width, height) = each((320, 200), (455, 227))
+  tab = open_quietly("/?room=13")
+  tab.set_reduced_motion(true)
+  tab.resize(width, height)
+  for (panel, last) in [
+    ("Send one home", css("dialog footer button")),
+    ("How to play", css("dialog summary")),
+    ("Options", css("dialog input[type=checkbox]")),
+    ("Rooms", css(".rooms li:last-child a")),
+    ("Gatecrash", css("dialog footer button")),
+  ] {
+    tab.click(panel)
+    window = BoundingBox { x: 0.0, y: 0.0, width: F64(width), height: F64(height) }
+    expect is_within(tab.bounding_box(css("dialog")), window)
+    expect not tab.overflows_horizontally(css("dialog"))
+    tab.click(last)
+    if tab.is_visible(css("dialog")) { tab.click("Close") }
+  }
 }

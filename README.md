@@ -18,6 +18,10 @@ It's HTML and SVG, written in Stet. Stet's pages are experimental, and this one 
 - Anywhere else, it's a click on that square, even through an arrow or furniture. Bare floor walks you there, and the floor that someone is standing on counts as them.
 - A click on someone never fools anyone else. If a nearer guest would answer the wave, it isn't made, and a remark says who's in the way. If the waiter is in between, or a guest who isn't facing you, the wave takes a turn and changes nothing.
 
+## Small windows
+
+In any window at least 320 CSS pixels wide, however short or zoomed in, a square is at least 32 wide. The page then scrolls down if it has to, but never sideways. Under 528 pixels' width it has a phone's single column, whichever way up it is.
+
 ## The after-party
 
 Rooms 13 and 14 have a waiter, 15 and 16 have nosy guests, and 17 and 18 have both. None of their stars could be earned if the waiter stood still, or if the nosy guests never turned.
@@ -76,6 +80,7 @@ The proofs don't cover how a key, a click or an address becomes a move or a room
 - **That the picture shows the position, and its arrows are right.** One test plays all eighteen rooms through the page, and checks each shuffle against the way that its arrow was turned. Another plays four rooms at random, with undo, starting over and pink guests fooled again, and reads the picture back as it goes, including the waiter's heading and the nosy guests.
 - **That each arrow can be seen.** slow/marks.sh recognizes the pink arrows and crosses by their pixels, in screenshots of room 12: on a laptop and a phone, during a pause, beside a hint and with everyone pink. It reads room 18 too, at the start and halfway through. That script has to be run by hand, and `stet test` lists its tests as not run. A dotted arrow and the waiter's chevrons are checked only for the way that they're turned.
 - **That a click lands on whoever is drawn there, and fools nobody else.** In Chromium, a test clicks the lumps of plasticine that stick out of people's squares, in rooms 16 to 18. Another clicks everyone in line with you, from each square where a wave could fool someone at the start of three rooms.
+- **That the room stays big enough, and every button can be reached.** Four rooms are measured in Chromium, in 21 windows from 320 by 60 up, and so are the cards that end a game. The dialogs are tried in two small windows.
 - **That a shared link keeps its room.** The rooms of 23 seeds are recorded for all four crowds, and a few more are written out or read back through their addresses. A change that touched only other seeds would be missed.
 - **That a click walks the shortest way, and a hint gives up only when there's no way out with one wave each.** Both are compared with a search of every move, in small rooms.
 - **That rooms 13 to 18 need their new people.** Every order of one wave each is tried with the waiter held still, and with nobody nosy.

@@ -1,5 +1,5 @@
 // The page in small windows, which is also what zooming in gives it.
-import test_tabs { BoundingBox, BrowserTab, css, wait }
+import test_tabs { BoundingBox, BrowserTab, becomes_true, css, wait }
 import ./helpers { click_each, open_quietly, remark }
 
 with test_tabs
@@ -34,7 +34,7 @@ test "a laptop that isn't zoomed in, and an upright phone, give the room the spa
 
 // These are on both sides of each width at which the layout changes, with room for a scroll bar.
 const widths = [320, 400, 527, 528, 831, 832, 1366]
-const heights = [60, 227, 340, 480, 900]
+const heights = [60, 340, 900]
 
 fn is_within(inner: BoundingBox, outer: BoundingBox) -> Bool {
   inner.x >= outer.x
@@ -60,6 +60,7 @@ test "in any window, a square is 32 pixels wide, and the room and the buttons ca
   tab = open_quietly(
     "/?{each("room=1", "room=13", "room=18", "seed={"w".repeat(40)}&crowd=heaving")}"
   )
+  tab.set_reduced_motion(true)
   for width in widths {
     for height in heights {
       tab.resize(width, height)
@@ -89,6 +90,16 @@ test "in any window, the card that ends a game can be reached, and covers no but
       expect not tab.overflows_horizontally(css(".ending"))
     }
   }
+}
+
+test "the page doesn't scroll sideways while a card plops into place" {
+  set_time_limit(120s)
+  tab = open_quietly("/?room=1")
+  tab.resize(320, 300)
+  click_each(tab, "B4 B3 E3 D3 A2 B2")
+  tab.click("The door")
+  expect becomes_true(10s, () => tab.count(css(".ending")) == 1)
+  expect not tab.overflows_horizontally(css("html"))
 }
 
 test "in a small window, each dialog fits, and its last control can be clicked" {

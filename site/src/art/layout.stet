@@ -20,6 +20,15 @@ pub fn stand_on(square: Square) -> Text {
 pub fn floor_width(room: Room) -> Int { room.width * square_width }
 pub fn floor_depth(room: Room) -> Int { room.height * square_depth }
 
+fn picture_height(room: Room) -> Int { floor_depth(room) + wall_height + 60 }
+
 pub fn view_box(room: Room) -> Text {
-  "-24 {-wall_height - 14} {floor_width(room) + 48} {floor_depth(room) + wall_height + 60}"
+  "-24 {-wall_height - 14} {floor_width(room) + 48} {picture_height(room)}"
+}
+
+// A square is never drawn narrower than this, in CSS pixels.
+const least_square_width = 32
+
+pub fn least_height(room: Room) -> Int {
+  (picture_height(room) * least_square_width).ceil_div(square_width)
 }

@@ -1,5 +1,7 @@
+/* It fills the space that's left, and asks for no more than its min-height. */
 .board {
-  display: block;
+  grid-area: room;
+  contain: size;
   width: 100%;
   height: 100%;
   overflow: visible;
@@ -20,4 +22,6 @@ rect, .landing { fill: transparent }
 }
 
 /* A room that's as deep as it's wide would otherwise push the buttons off a phone's screen. */
-@media (width < 52rem) and (orientation: portrait) { .board { max-height: 103vw } }
+@media (width < 52rem) and (orientation: portrait), (width < 33rem) {
+  .board { contain: none; max-height: min(103vw, 100dvh) }
+}

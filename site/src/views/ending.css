@@ -1,10 +1,11 @@
-.ending { position: absolute; inset-inline: 0; margin-inline: auto; animation: plop 0.3s steps(4) backwards }
+/* A card lies over the room, and stretches it if that's the smaller. */
+.ending { grid-area: room; position: relative; margin-inline: auto; animation: plop 0.3s steps(4) backwards }
 h2, p { margin: 0 }
 footer { display: flex; flex-wrap: wrap; gap: 0.6rem; justify-content: center }
 
 /* This one covers only the wall, so that you can watch the chat. */
 .cornered {
-  top: 0;
+  align-self: start;
   width: min(30rem, 100%);
   display: flex;
   gap: 1rem;
@@ -17,8 +18,8 @@ footer { display: flex; flex-wrap: wrap; gap: 0.6rem; justify-content: center }
 .cornered button { flex: none }
 
 .escaped {
-  top: 50%;
-  translate: 0 -50%;
+  align-self: center;
+  margin-block: 1.25rem;
   width: min(23rem, 92%);
   display: grid;
   gap: 0.8rem;
@@ -31,8 +32,8 @@ footer { display: flex; flex-wrap: wrap; gap: 0.6rem; justify-content: center }
 .escaped :global(.star) { width: 5rem; margin-top: -3.8rem; rotate: -10deg }
 .escaped h2 { font-size: 1.5rem }
 
-@keyframes plop { from { opacity: 0; scale: 1.2 0.3 } 70% { opacity: 1; scale: 0.96 1.06 } }
+@keyframes plop { from { opacity: 0; scale: 1 0.3 } 70% { opacity: 1; scale: 0.96 1.06 } }
 
-@media (width < 52rem) and (orientation: portrait) {
-  .cornered { top: auto; bottom: calc(100% - 2.5rem) }
+@media (width < 52rem) and (orientation: portrait), (width < 33rem) {
+  .cornered { position: absolute; inset-inline: 0; bottom: calc(100% - 2.5rem) }
 }

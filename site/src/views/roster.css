@@ -3,4 +3,4 @@ ul { display: grid; grid-template-columns: repeat(5, 1fr); gap: 0.4rem 0.3rem; m
 li { display: grid; font-size: 0.72rem; text-align: center; white-space: nowrap; color: var(--faded) }
 li.pink { color: var(--pink) }
 
-@media (width < 52rem) and (orientation: portrait) { .roster { display: none } }
+@media (width < 52rem) and (orientation: portrait), (width < 33rem) { .roster { display: none } }

@@ -1,5 +1,5 @@
-.stage { grid-area: stage; display: grid; grid-template: minmax(0, 1fr) auto auto / minmax(0, 1fr); gap: 0.4rem }
-.set { position: relative }
+.stage { grid-area: stage; display: grid; grid-template: 1fr auto auto / minmax(0, 1fr); gap: 0.4rem }
+.set { position: relative; display: grid; grid-template: "room" 1fr / minmax(0, 1fr) }
 .controls { display: flex; flex-wrap: wrap; gap: 0.6rem; align-items: center; justify-content: center }
 .turns { min-width: 4.2rem; color: var(--faded); text-align: center }
 

@@ -186,13 +186,44 @@ test "only one guest is ever away, and each choice is a visit of its own" {
   expect tab.address() == "/?room=13" and card(tab) == usual_advice
 }
 
-test "choosing the guest who's already away starts over, which can be undone" {
+test "Everyone stays only closes the list, in a full room" {
+  tab = open_quietly("/?room=1")
+  click_each(tab, "B4 B3")
+  send_home(tab, "Everyone stays")
+  expect tab.count(css("dialog")) == 0 and tab.is_visible("2 turns")
+  expect tab.texts(css(".roster .pink")) == ["Clive"]
+  tab.click("Undo")
+  expect tab.is_visible("1 turn")
+}
+
+test "choosing the guest who's already away only closes the list" {
   tab = open_quietly("/?room=13&without=keith")
-  click_each(tab, "C1 C3")
+  click_each(tab, "C1")
   send_home(tab, "Keith")
-  expect tab.is_visible("0 turns") and card(tab) == "Keith has gone home."
-  press_each(tab, "z")
-  expect tab.texts(css(".roster .pink")) == ["Bernie"]
+  expect tab.count(css("dialog")) == 0 and square_of(tab, "you") == (2, 0)
+  expect card(tab) == "Keith has gone home."
+  send_home(tab, "Everyone stays")
+  expect tab.is_visible("3 witnesses to go") and tab.is_visible("0 turns")
+  expect square_of(tab, "you") == (4, 2)
+}
+
+// Opens the list to look, and closes it again.
+fn list_warns(tab: BrowserTab) -> Bool {
+  tab.click("Send one home")
+  warns = tab.has_text(css("dialog"), "will lose this game")
+  tab.click("Close")
+  warns
+}
+
+test "the list warns once there's a game to lose, unless nobody can go" {
+  tab = open_quietly("/?room=13")
+  expect not list_warns(tab)
+  click_each(tab, "C1 C3")
+  expect list_warns(tab) and tab.is_visible("5 turns")
+
+  tab.visit("/?room=1")
+  click_each(tab, "B4 B3")
+  expect not list_warns(tab)
 }
 
 test "the list has every guest but not the waiter, and says who's away and who has to stay" {

@@ -226,6 +226,27 @@ test "the list warns once there's a game to lose, unless nobody can go" {
   expect not list_warns(tab)
 }
 
+test "no choice in the list loses a game without a warning, and the same choice changes nothing" {
+  set_time_limit(300s)
+  (address, present) = each(
+    ("/?room=13", "Everyone stays"),
+    ("/?room=13&without=keith", "Keith"),
+    ("/?room=13&without=oona", "Everyone stays"),
+  )
+
+  // Starting over leaves a game to lose, since it can be undone.
+  (keys, has_game) = each(("", false), ("up h", true), ("up z", false), ("up r", true))
+  tab = open_quietly(address)
+  press_each(tab, keys)
+  before = (tab.address(), tab.screen())
+  expect list_warns(tab) == has_game
+  send_home(tab, present)
+  expect (tab.address(), tab.screen()) == before
+
+  send_home(tab, "Bernie")
+  expect card(tab) == "Bernie has gone home." and tab.is_disabled("Undo")
+}
+
 test "the list has every guest but not the waiter, and says who's away and who has to stay" {
   tab = open_quietly("/?room=13&without=keith")
   tab.click("Send one home")

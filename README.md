@@ -36,7 +36,9 @@ Rooms 1 to 12, saved results and the rooms of the other three crowds have to sta
 
 **Send one home** lets you practice any room with one guest fewer. It lists the room's guests, but not the waiter.
 
-- Choosing a guest is a visit to another room, whose card says who has gone home. Only one is ever away, and **Everyone stays** gives the full room. Choosing the room that you're in starts it over, as it does in Rooms. Rooms and Gatecrash always lead to full rooms.
+- Choosing a guest is a visit to another room, whose card says who has gone home. Only one is ever away, and **Everyone stays** gives the full room. Rooms and Gatecrash always lead to full rooms.
+- Choosing what you already have only closes the list. In Rooms, choosing the room that you're in starts it over.
+- Once a turn has been played, a list that offers a change warns that it will lose this game. That goes by whether there's anything to undo, so it still warns after Start over.
 - The address gains the name in lower case, as in `?room=12&without=vicar`. Anything else after `without=` is ignored.
 - Everyone who stays has the same name, face, square, facing, favored hand and nosiness as in the full room. The furniture, the door, the waiter and you start as they did.
 - Getting out earns no star, and never changes a saved result. The ending leads to the full room.
@@ -86,7 +88,7 @@ The proofs don't cover how a key, a click or an address becomes a move or a room
 - **That rooms 13 to 18 need their new people.** Every order of one wave each is tried with the waiter held still, and with nobody nosy.
 - **That the waiter moves and a nosy guest turns in a Late room.** The generator refuses a draft that could earn its star without either, and a test follows the hints through sixty rooms. In Chromium, making one took about 0.1 s, and the slowest of a hundred took 0.2 s. No test times it.
 - **That a guest has to stay only if the room needs them.** Every order of one wave each is tried without each guest, in the eighteen rooms and in twenty from seeds. The list solves the room without each guest as it opens. In Chromium that took about 0.5 s in room 12, and at most 0.25 s in the 23 other rooms that were tried. No test times it.
-- That `without=` and the list send home the guest that they name, what the card and the ending say in practice, and that the list fits a phone.
+- That `without=` and the list send home the guest that they name, when the list warns or only closes, what the card and the ending say in practice, and that the list fits a phone.
 - That the generator finishes, which furniture is tall, the order in which a wave's results are shown, a wave during a pause, how a typed seed is read, Back and Forward, that a repeat costs the star, and that your best result is the one that's kept.
 
 The tests run the code that makes the sound, but can't hear it.

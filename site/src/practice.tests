@@ -284,12 +284,13 @@ test "the button and the longest list fit a phone, and a small laptop" {
   set_time_limit(120s)
   (width, height) = each((320, 640), (360, 740), (1280, 720))
   tab = open_quietly("/?room=18&without=vicar")
+  press_each(tab, "up")
   tab.resize(width, height)
   expect not tab.overflows_horizontally(css("html"))
   expect not tab.overflows_horizontally(css(".menu > :first-child"))
   tab.click("Send one home")
   wait(1s)
-  expect not tab.overflows_horizontally(css("dialog"))
+  expect tab.is_visible(css(".warning")) and not tab.overflows_horizontally(css("dialog"))
   for part in ["dialog", "dialog footer"] {
     box = tab.bounding_box(css(part))
     expect box.x >= 0.0 and box.x + box.width <= F64(width)

@@ -1,4 +1,5 @@
 p { font-size: 0.9rem }
+.warning { color: #a3164f; font-weight: 700 }
 .leavers { display: grid; grid-template-columns: repeat(auto-fill, minmax(4.3rem, 1fr)); gap: 0.5rem 0.3rem; margin: 0; padding: 0 }
 li { display: grid; align-content: start; gap: 0.2rem; margin: 0; text-align: center }
 li button { display: grid; justify-items: center; gap: 0; height: auto; padding: 0.6rem 0 0.3rem; font-size: 0.7rem }

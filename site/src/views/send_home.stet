@@ -9,7 +9,7 @@ pub view SendHome(on.choose) {
   live can_go = List.filled_by(@full.start.guests.size, i => @full.without(i) is not none)
 
   fn choose(leaver: Person?) {
-    session.accept(session.invitation, without: leaver)
+    if leaver != session.away { session.accept(session.invitation, without: leaver) }
     on.choose()
   }
 
@@ -23,6 +23,9 @@ pub view SendHome(on.choose) {
       " Without a guest who has to stay, there'd be no way out with one wave each."
     }
   </p>
+  if @can_go.has(true) and session.game.can_undo() {
+    <p class="warning">"Changing who's here will lose this game."</p>
+  }
   <ul class="leavers">
     for i, guest in @full.start.guests key i {
       person = cast.guest(@full.start, i)

@@ -131,3 +131,18 @@ test "the waiter stays put until the shuffle has been shown" {
   wait(1s)
   expect waiter_shown(tab) == "C2 east" and remark(tab) == "The waiter glides right."
 }
+
+test "a wave that would fool someone is held back until the waiter's turn has been shown" {
+  set_time_limit(120s)
+  tab = open_quietly("/?room=18")
+  click_each(tab, "G3 F3 B1 B2 B2 C2 B6 B4 B4 C4 C6 C5 G5 F5 F5 F4 B6")
+  expect tab.is_visible("52 turns") and waiter_shown(tab) == "G3 south"
+  tab.click(css("[data-square=E6]"))
+  wait(2s)
+  expect remark(tab) == "…" and waiter_shown(tab) == "G3 south"
+  click_each(tab, "B5")
+  expect tab.is_visible("53 turns") and waiter_shown(tab) == "G3 north"
+  expect remark(tab) == "The waiter has turned round, and is heading up. Wave again if you mean it."
+  click_each(tab, "B5")
+  expect tab.is_visible("54 turns") and waiter_shown(tab) == "G2 north"
+}

@@ -1,5 +1,6 @@
 // The rules settle a move at once. This spins it out into frames, for the page to show in turn.
 import json { Json }
+import ../rules/brief
 import ../rules/grid { Direction }
 import ../rules/party { Move, Party }
 
@@ -78,6 +79,16 @@ pub fn news_for_wave(shown: Party, party: Party, direction: Direction) -> News? 
   // Once he's gone, a wave at him could reach a guest, and one that relied on him could finish you.
   is_trap = actual is :chats(_) or (actual is :fooled(_) and expected == :waiter_ignores)
   if is_trap and actual != expected and party.waiter != shown.waiter { :waiter_moved } else { none }
+}
+
+// However far behind the picture is, a wave that isn't held back never sends the waiter any way but
+// the one that's showing.
+pub proof fn waiter_walks_as_shown(shown: Party, party: Party, direction: Direction) {
+  spec after = party.after_one(:wave(direction))
+  claim if news_for_wave(shown, party, direction) is none
+      and (shown.waiter, party.waiter, after.waiter) is (some(seen), some(was), some(now)) {
+    now.at == was.at or brief.distance(was.at, seen.heading, now.at) == 1
+  }
 }
 
 pub fn shoot(start: Party, moves: [Move]) -> List<Frame> {

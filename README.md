@@ -54,7 +54,7 @@ Rooms 1 to 12, saved results and the rooms of the other three crowds have to sta
 - **What blocks a line?** Guests, the waiter and tall furniture block your view. Nothing stops someone farther along from counting as behind.
 - **What if the pink guests are between you and the door?** Once everyone is pink, a guest that you step into changes places with you, since the brief says that you can leave.
 - **Does a fooled guest stay turned round?** No, it's only a glance.
-- **Can you wave at someone else during the pause?** Yes, unless anything that's still to be shown turns that guest or their arrow. Then the wave only ends the pause, so that you see the change first, even if you press twice. It's held back in the same way if the waiter is about to walk off, so that a wave at him would reach a guest, or a wave that relied on him would finish you. A second wave along the same line is ignored until the shuffle is over.
+- **Can you wave at someone else during the pause?** Yes, unless anything that's still to be shown turns that guest or their arrow. Then the wave only ends the pause, so that you see the change first, even if you press twice. It's held back in the same way if the waiter is about to walk off, so that a wave at him would reach a guest, or a wave that relied on him would finish you. So is a wave that would fool someone while his turning round is still to be shown. A wave that's held back takes no turn, and a remark says what has changed. A second wave along the same line is ignored until the shuffle is over.
 - **Does Next room skip the rooms that you've finished?** Only after the last room.
 
 ## The rules, and how they're kept
@@ -64,6 +64,7 @@ These rules are proved:
 - A wave fools a guest exactly when they face you, you can see them, and a guest or the waiter stands in line behind them. With nobody behind them, they come to chat. That finishes you, and nothing else does.
 - A fooled guest turns pink and moves one square sideways, to the side that they favor if it's free, or else to the other. They stay put only if both sides are blocked. Where you stand makes no difference to that direction.
 - The waiter then goes one square the way he's heading, or turns right round if a wall, furniture, a guest or you is there. Nothing else turns him, and nothing else moves him but your squeezing past.
+- However far the picture is behind the game, a wave that passes the test for holding back never sends the waiter any way but the one that's showing. That the page puts each wave to that test is only tested.
 - Each other nosy guest who can then see the fooled guest turns to face them, and keeps their square, their color and the hand that they favor. No other guest changes.
 - A step takes you one square that way whenever it's free. If a guest or the waiter is there and every guest is pink, the two of you change places. Otherwise you stay where you are. A wave never moves you. Once you're finished or have left, no move does anything.
 - Nobody ever shares a square, or stands on furniture or outside the room.

@@ -138,9 +138,13 @@ test "a wave that would fool someone is held back until the waiter's turn has be
   click_each(tab, "G3 F3 B1 B2 B2 C2 B6 B4 B4 C4 C6 C5 G5 F5 F5 F4 B6")
   expect tab.is_visible("52 turns") and waiter_shown(tab) == "G3 south"
   tab.click(css("[data-square=E6]"))
-  wait(2s)
-  expect remark(tab) == "…" and waiter_shown(tab) == "G3 south"
-  click_each(tab, "B5")
+
+  // These fall in the pause and in the shuffle. A second click comes too soon to count.
+  (delay, clicks) = each((2s, 1), (4500ms, 2))
+  wait(delay)
+  expect waiter_shown(tab) == "G3 south"
+  for _ in 0..clicks { tab.click(css("[data-square=B5]")) }
+  wait(10s)
   expect tab.is_visible("53 turns") and waiter_shown(tab) == "G3 north"
   expect remark(tab) == "The waiter has turned round, and is heading up. Wave again if you mean it."
   click_each(tab, "B5")

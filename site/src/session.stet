@@ -78,8 +78,9 @@ pub fn wave(direction: Direction, meant: Person? = none) {
 
   party = @game.now.party
   if party.status != :mingling { return }
+  news = film.news_for_wave(@frame.party, party, direction)
   watcher = party.watcher(direction).map(i => cast.guest(party, i))
-  if film.news_for_wave(@frame.party, party, direction) is some(news) {
+  if not news.is_empty() {
     show([Frame.still(party, direction, :hesitate(news))])
   } else if meant is not none and watcher != meant and watcher is some(other) {
     @remark = "{other.called} is in the way, and would think that you meant them."

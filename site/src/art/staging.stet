@@ -18,7 +18,14 @@ pub type Motion =
   | swiveling
 
 // The motion is between `at` and `other_end`, which is measured from it.
-pub data Actor { person: Person, square: Square, pose: Pose, at: (Int, Int), other_end: (Int, Int), motion: Motion }
+pub data Actor {
+  person: Person,
+  square: Square,
+  pose: Pose,
+  at: (Int, Int),
+  other_end: (Int, Int),
+  motion: Motion,
+}
 
 pub fn everyone(frame: Frame) -> List<Actor> {
   var actors = List.filled_by(frame.party.guests.size, i => guest(frame, i))

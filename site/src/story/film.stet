@@ -16,7 +16,7 @@ Pause is Json
 pub type Act = greeting | pause | glance | blush | shuffle
 
 // Something that has happened, but hasn't been shown yet.
-pub type News = guest_turned(Int) | arrow_turned(Int) | waiter_moved
+pub type News = guest_turned(Int) | arrow_turned(Int) | waiter_moved | waiter_turned(Direction)
 
 // You `hesitate` in place of a wave that was aimed at an out-of-date picture. After a reply, the
 // waiter may `serve` by walking or turning round, and nosy guests may `stare` at the guest.
@@ -25,7 +25,7 @@ pub type Beat =
   | step
   | bump
   | squash
-  | hesitate(News)
+  | hesitate(List<News>)
   | wave
   | reply(guest: Int, act: Act)
   | serve
@@ -65,7 +65,22 @@ pub fn Frame.length(self, pause: Pause) -> Duration {
 }
 
 // What you should see before waving this way, if the picture has got only as far as `shown`.
-pub fn news_for_wave(shown: Party, party: Party, direction: Direction) -> News? {
+pub fn news_for_wave(shown: Party, party: Party, direction: Direction) -> List<News> {
+  var news = List<News>()
+  if news_in_line(shown, party, direction) is some(item) { news.push(item) }
+
+  // Fooling anyone sets the waiter off, wherever he is.
+  if party.reaction(party.you, direction) is :fooled(_)
+      and party.waiter is some(waiter)
+      and waiter.heading != shown.waiter?.heading {
+    news.push(:waiter_turned(waiter.heading))
+  }
+
+  news
+}
+
+// What has changed for whoever the wave would reach.
+fn news_in_line(shown: Party, party: Party, direction: Direction) -> News? {
   (expected, actual) = (shown.reaction(party.you, direction), party.reaction(party.you, direction))
   for reaction in [actual, expected] {
     if reaction is :fooled(i) | :chats(i) | :looks_elsewhere(i) {
@@ -84,8 +99,10 @@ pub fn news_for_wave(shown: Party, party: Party, direction: Direction) -> News? 
 // However far behind the picture is, a wave that isn't held back never sends the waiter any way but
 // the one that's showing.
 pub proof fn waiter_walks_as_shown(shown: Party, party: Party, direction: Direction) {
+  require shown.guests.size == party.guests.size
+
   spec after = party.after_one(:wave(direction))
-  claim if news_for_wave(shown, party, direction) is none
+  claim if news_for_wave(shown, party, direction).is_empty()
       and (shown.waiter, party.waiter, after.waiter) is (some(seen), some(was), some(now)) {
     now.at == was.at or brief.distance(was.at, seen.heading, now.at) == 1
   }

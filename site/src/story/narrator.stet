@@ -20,7 +20,8 @@ pub fn comment(frame: Frame) -> Text {
       "“Sorry. Sorry.” There's no way through."
     }
     :squash => "Squish. That never happened."
-    :hesitate(news) => "{on_news(party, news)} Wave again if you mean it."
+    :hesitate(news) =>
+      "{news.map(item => on_news(party, item)).join(" ")} Wave again if you mean it."
     :wave => on_wave(party, frame.heading)
     :reply(i, act) => on_reply(frame, i, act)
     :serve => sign_off(frame, on_serve(frame))
@@ -88,6 +89,7 @@ fn on_news(party: Party, news: News) -> Text {
     :guest_turned(i) => "{name(party, i)} has turned."
     :arrow_turned(i) => "{name(party, i)}'s arrow has changed."
     :waiter_moved => "The waiter has moved."
+    :waiter_turned(heading) => "The waiter has turned round, and is heading {heading.word}."
   }
 }
 

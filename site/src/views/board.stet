@@ -11,7 +11,13 @@ import ../story/narrator
 pub view Board() {
   party = session.frame.party
 
-  <svg class="board" viewBox={layout.view_box(party.room)} style.min-height="{layout.least_height(party.room)}px" role="group" aria-label="The room">
+  <svg
+    class="board"
+    viewBox={layout.view_box(party.room)}
+    style.min-height="{layout.least_height(party.room)}px"
+    role="group"
+    aria-label="The room"
+  >
     <g aria-hidden="true"><Backdrop party={party} paint={session.venue.paint}/></g>
     if party.status == :mingling {
       <g

@@ -1,6 +1,6 @@
 import random
 import test_tabs { BrowserTab, css, open_tab, wait }
-import ../helpers { arrows, follow_hint, open_quietly, play }
+import ../helpers { arrows, follow_hint, label_of, open_quietly, play }
 import ../rules/generator
 import ../rules/room { Room }
 
@@ -155,5 +155,35 @@ test "however the words are typed, they lead to one address" {
     tab.type("Seed", typed)
     tab.click("Let yourself in")
     expect tab.address() == "/?seed=nan%27s%20%22best%22%20cr%C3%A8me&crowd=cosy"
+  }
+}
+
+test "German and French quotes, a sharp s and a Turkish capital make no other party" {
+  set_time_limit(120s)
+  (ways, seed, labels) = each(
+    ("\"Hallo\" „Hallo“ «hallo»", "%22hallo%22", "C2: Dot, A5: you"),
+    ("'hallo' ‚hallo‘", "%27hallo%27", "F4: you"),
+    ("Straße STRASSE", "strasse", "B2: Dot, A3: you"),
+    ("İstanbul istanbul", "istanbul", "D2: Priya, B4: you"),
+  )
+  tab = open_quietly("/")
+  for typed in ways.words() {
+    tab.click("Gatecrash")
+    tab.type("Seed", typed)
+    tab.click("Let yourself in")
+    expect tab.address() == "/?seed={seed}&crowd=lively"
+    expect_labels(tab, labels)
+  }
+}
+
+test "a link with such characters in it keeps the room that it had" {
+  (seed, labels) = each(("straße", "B2: Keith, A5: you"), ("«hallo»", "B2: Gwen, A4: you"))
+  expect_labels(open_quietly("/?seed={seed}&crowd=lively"), labels)
+}
+
+// Takes the beginnings of squares' labels, such as "C2: Dot, A5: you".
+fn expect_labels(tab: BrowserTab, labels: Str) {
+  for label in labels.split_text(", ") {
+    expect label_of(tab, label.first_bytes(2)).starts_with(label)
   }
 }

@@ -2,7 +2,7 @@
 
 You waved back at someone who meant the person behind you. This is a puzzle, in plasticine, about tricking every witness into doing the same. It has eighteen rooms, and makes more from any seed.
 
-Click the floor to walk, a guest to wave, and the door to leave. Or step with the arrow keys, and wave with WASD or with Shift and an arrow. Z undoes, R starts over and H gives a hint. **Gatecrash** makes a room from a seed, and the page's address then leads a friend to the same one. So does typing the same words, with any capitals, spacing or style of quotes. The browser remembers your options and your best result in each of the eighteen rooms. It doesn't remember a game in progress, so a reload or a visit to another room starts it again.
+Click the floor to walk, a guest to wave, and the door to leave. Or step with the arrow keys, and wave with WASD or with Shift and an arrow. Z undoes, R starts over and H gives a hint. **Gatecrash** makes a room from a seed, and the page's address is the sure way to share it. The browser remembers your options and your best result in each of the eighteen rooms. It doesn't remember a game in progress, so a reload or a visit to another room starts it again.
 
     stet run --watch       # serves it at http://127.0.0.1:8080
     stet test --scripts    # needs Node 22.15 or later, and Chromium
@@ -21,6 +21,18 @@ It's HTML and SVG, written in Stet. Stet's pages are experimental, and this one 
 ## Small windows
 
 In any window at least 320 CSS pixels wide, however short or zoomed in, a square is at least 32 wide. The page then scrolls down if it has to, but never sideways. Under 528 pixels' width it has a phone's single column, whichever way up it is.
+
+## Typed seeds
+
+With the same crowd, typing the same words makes the same room. Just these are treated alike:
+
+- A capital and its small letter, as Unicode lowers it for no language in particular. Also, ß and ẞ count as ss, and İ and its lower case i̇ count as i.
+- Any run of spaces, of any kind, and one space. Those at either end are dropped.
+- “ ” „ ‟ « » and `"`.
+- ‘ ’ ‚ ‛ ‹ › and `'`.
+- A letter with an accent, whether it's one character or two. That's Unicode's NFC.
+
+No rule suits every language, so `« hallo »` isn't `«hallo»`, ı isn't i, and é isn't e. Send the address to be sure. A seed in an address is only trimmed and put in lower case, so that old links keep their rooms.
 
 ## The after-party
 

@@ -11,12 +11,23 @@ pub fn Invitation.to_room(number: Int) -> Invitation? {
   if 1 <= number <= chapters.size { :room(number) } else { none }
 }
 
+// Each of these is typed in several ways. İ can also come as an I or an i with a separate dot.
+const look_alikes: List<(Text, Text)> = [
+  ("\"", "“ ” „ \u{201f} « »"),
+  ("'", "‘ ’ ‚ ‛ ‹ ›"),
+  ("ss", "ß ẞ"),
+  ("i", "İ I\u{307} i\u{307}"),
+]
+
 // Keyboards differ in their capitals, spaces, quotes and accents, and that shouldn't lead to a
 // different party.
 pub fn Invitation.from_words(typed: Str, crowd: Crowd) -> Invitation? {
-  words = unicode.nfc(unicode.lower(unicode.words(typed).join(" ")))
-  plain = words.replace("‘", "'").replace("’", "'").replace("“", "\"").replace("”", "\"")
-  Invitation.from_seed(plain, crowd)
+  var words = unicode.words(typed).join(" ")
+  for (plain, others) in look_alikes {
+    for other in others.words() { words = words.replace(other, plain) }
+  }
+
+  Invitation.from_seed(unicode.nfc(unicode.lower(words)), crowd)
 }
 
 // This reads a link. It can't be as lenient as `from_words`, or a link that's been shared could

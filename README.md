@@ -6,7 +6,7 @@ Click the floor to walk, a guest to wave, and the door to leave. Or step with th
 
     stet run --watch       # serves it at http://127.0.0.1:8080
     stet test --scripts    # needs Node 22.15 or later, and Chromium
-    slow/marks.sh          # reads the arrows off screenshots, in just over a minute
+    slow/marks.sh          # reads the arrows off more screenshots, in just over a minute
     stet prove
     stet release           # writes the site to site/dist
 
@@ -93,7 +93,7 @@ The proofs don't cover how a key, a click or an address becomes a move or a room
 
 - **That you can get to the door once everyone is pink.** Every order of one wave each is tried, in the eighteen rooms and in forty from seeds.
 - **That the picture shows the position, and its arrows are right.** One test plays all eighteen rooms through the page, and checks each shuffle against the way that its arrow was turned. Another plays four rooms at random, with undo, starting over and pink guests fooled again, and reads the picture back as it goes, including the waiter's heading and the nosy guests.
-- **That each arrow can be seen.** slow/marks.sh recognizes the pink arrows and crosses by their pixels, in screenshots of room 12: on a laptop and a phone, during a pause, beside a hint and with everyone pink. It reads room 18 too, at the start and halfway through. That script has to be run by hand, and `stet test` lists its tests as not run. A dotted arrow and the waiter's chevrons are checked only for the way that they're turned.
+- **That each arrow can be seen.** `stet test --scripts` runs site/test/marks.sh, which recognizes the pink arrows and crosses by their pixels, in one laptop picture and one phone picture of room 12. slow/marks.sh has to be run by hand. It also reads that room during a pause, beside a hint and with everyone pink, and room 18 at the start and halfway through. `stet test` lists all of these as not run, since it's the scripts that run them. A dotted arrow and the waiter's chevrons are checked only for the way that they're turned.
 - **That a click lands on whoever is drawn there, and fools nobody else.** In Chromium, a test clicks the lumps of plasticine that stick out of people's squares, in rooms 16 to 18. Another clicks everyone in line with you, from each square where a wave could fool someone at the start of three rooms.
 - **That the room stays big enough, and every button can be reached.** Four rooms are measured in Chromium, in 21 windows from 320 by 60 up, and so are the cards that end a game. The dialogs are tried in two small windows.
 - **That a shared link keeps its room.** The rooms of 23 seeds are recorded for all four crowds, and a few more are written out or read back through their addresses. A change that touched only other seeds would be missed.

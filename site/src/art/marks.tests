@@ -1,6 +1,6 @@
 // Reads the pink marks off screenshots, as a player would, with no help from their labels. So one
-// that's hidden, covered, faint, tiny, misplaced or turned the wrong way is noticed. These tests
-// are run by slow/marks.sh, and leave their pictures in tmp/screenshots.
+// that's hidden, covered, faint, tiny, misplaced or turned the wrong way is noticed. slow/marks.sh
+// runs these tests, and site/test/marks.sh just the first. Their pictures go in tmp/screenshots.
 import test_tabs { BrowserTab, browser_only, css, wait }
 import ../helpers { key_for, open_quietly, play }
 import ../story/evening

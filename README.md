@@ -54,9 +54,7 @@ Rooms 1 to 12, saved results and the rooms of the other three crowds have to sta
 - The address gains the name in lower case, as in `?room=12&without=vicar`. Anything else after `without=` is ignored.
 - Everyone who stays has the same name, face, square, facing, favored hand and nosiness as in the full room. The furniture, the door, the waiter and you start as they did.
 - Getting out earns no star, and never changes a saved result. The ending leads to the full room.
-- **A guest has to stay if the room couldn't be solved without them,** with one wave each, since every room can be. They're listed, but can't be chosen, and an address that names them gives the full room.
-
-**A question for the owner:** that last rule keeps 66 of the 105 guests in the eighteen rooms, including everyone in rooms 1, 4, 5 and 15. Without 43 of them there's no way out at all. Should the other 23 be allowed home? Those rooms would need a second wave from someone, so hints couldn't lead you out.
+- **A guest has to stay if the room couldn't be solved without them,** with one wave each, since hints have to lead out of every room. They're listed, but can't be chosen, and an address that names them gives the full room.
 
 ## Where the brief was open
 

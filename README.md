@@ -74,7 +74,7 @@ These rules are proved:
 - A wave fools a guest exactly when they face you, you can see them, and a guest or the waiter stands in line behind them. With nobody behind them, they come to chat. That finishes you, and nothing else does.
 - A fooled guest turns pink and moves one square sideways, to the side that they favor if it's free, or else to the other. They stay put only if both sides are blocked. Where you stand makes no difference to that direction.
 - The waiter then goes one square the way he's heading, or turns right round if a wall, furniture, a guest or you is there. Nothing else turns him, and nothing else moves him but your squeezing past.
-- However far the picture is behind the game, a wave that passes the test for holding back never sends the waiter any way but the one that's showing. That the page puts each wave to that test is only tested.
+- However far the picture is behind the game, the rule for holding a wave back lets none through that would send the waiter any way but the one that's showing. That the page follows that rule, and draws his chevrons the right way, is only tested.
 - Each other nosy guest who can then see the fooled guest turns to face them, and keeps their square, their color and the hand that they favor. No other guest changes.
 - A step takes you one square that way whenever it's free. If a guest or the waiter is there and every guest is pink, the two of you change places. Otherwise you stay where you are. A wave never moves you. Once you're finished or have left, no move does anything.
 - Nobody ever shares a square, or stands on furniture or outside the room.

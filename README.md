@@ -10,7 +10,7 @@ Click the floor to walk, a guest to wave, and the door to leave. Or step with th
     stet prove
     stet release           # writes the site to site/dist
 
-It's HTML and SVG, written in Stet. Stet's pages are experimental, and this one has only been tried in Chromium.
+It's HTML and SVG, written in Stet. Stet's pages are experimental, and this one has only been tried in Chromium. The letter keys need a Latin keyboard layout, and holding H down can tie up room 12 for seconds.
 
 ## Clicking
 
@@ -42,7 +42,7 @@ Rooms 13 and 14 have a waiter, 15 and 16 have nosy guests, and 17 and 18 have bo
 - **A nosy guest** has opera glasses and a plume, and follows all the rules for guests. When another guest is fooled, and the shuffle and the waiter's move are over, each nosy guest who can see that guest turns to face them, and stays so. That takes the same row or column, with no person (you included) and nothing tall between. They do it even when pink. They favor the same hand, so their arrow turns with them.
 - **Gatecrash's Late crowd** has six guests, one or two of them nosy, and a waiter. On the way out that the hints give, he moves and a nosy guest turns.
 
-Rooms 1 to 12, saved results and the rooms of the other three crowds have to stay as they are.
+An address that names a room must always lead to that same room, and saved results and options must always still open.
 
 ## Sending one home
 

@@ -1,6 +1,8 @@
 // Clicks on points of the picture, as a mouse does. That takes Chromium, which knows what's there.
 import test_tabs { BoundingBox, BrowserTab, css, wait }
-import ./helpers { click_each, is_pink, open_quietly, play, press_each, remark, square_of }
+import ./helpers {
+  click_each, is_pink, open_quietly, play, press_each, remark, square_of, waiter_shown,
+}
 import ./rules/grid { Direction, Square }
 import ./rules/party { Party }
 import ./rules/walk { Reach }
@@ -50,11 +52,13 @@ test "a click on a plume waves at its owner, and one on the floor beside it walk
   expect square_of(tab, "you") == (2, 1) and tab.is_visible("4 turns")
 }
 
-test "a click on a guest doesn't fool the one who's standing between you" {
+test "a click on a guest doesn't fool the one who's standing between you, though a key does" {
   tab = open_quietly("/?room=13")
   click_each(tab, "C5 C3")
   expect not is_pink(tab, "oona") and tab.is_visible("4 turns")
   expect remark(tab) == "Oona is in the way, and would think that you meant them."
+  press_each(tab, "w")
+  expect is_pink(tab, "oona") and waiter_shown(tab) == "C2 east" and tab.is_visible("5 turns")
 }
 
 fn people(party: Party) -> List<(Person, Square)> {

@@ -1,6 +1,7 @@
+import clock { FakeClock }
 import random
 import test_tabs { BrowserTab, css, open_tab, wait }
-import ../helpers { arrows, follow_hint, label_of, open_quietly, play }
+import ../helpers { arrows, follow_hint, label_of, open_quietly, play, press_each }
 import ../rules/generator
 import ../rules/room { Room }
 
@@ -106,6 +107,37 @@ test "the address leads a friend to the same room, whatever is in the seed" {
   expect friend.texts(css("hgroup h2")) == ["“gin & tonic #1 + 50% 🍸”"]
   expect arrows(friend).size == 8 and arrows(friend) == arrows(tab)
   expect occupants(friend, :heaving) == occupants(tab, :heaving)
+}
+
+test "a link with no such crowd gets the lively one" {
+  tab = open_quietly("/?seed=abc&crowd=nonsense")
+  expect occupants(tab, :lively) == occupants(open_quietly("/?seed=abc&crowd=lively"), :lively)
+  expect_labels(tab, "E1: you, B3: Gwen")
+}
+
+test "typing the seed of the room that you're in starts it over, which can be undone" {
+  tab = open_quietly("/?seed=abc&crowd=lively")
+  press_each(tab, "s s")
+  expect tab.is_visible("2 turns")
+  tab.click("Gatecrash")
+  tab.type("Seed", "ABC")
+  tab.type("Crowd", "Lively, with 6 guests")
+  tab.click("Let yourself in")
+  wait(10s)
+  expect tab.address() == "/?seed=abc&crowd=lively" and tab.is_visible("0 turns")
+  tab.click("Undo")
+  expect tab.is_visible("2 turns")
+}
+
+const noon_on_8_january_2027 = 1_799_409_600_000
+
+test "today's date is a seed" with Clock = FakeClock { ms: noon_on_8_january_2027 } {
+  tab = open_quietly("/?room=1")
+  tab.click("Gatecrash")
+  tab.click("Today's date")
+  tab.click("Let yourself in")
+  expect tab.address() == "/?seed=2027-01-08&crowd=lively"
+  expect_labels(tab, "E2: Femi, C5: you")
 }
 
 test "a blank seed is refused, and keys in the dialog don't reach the game" {

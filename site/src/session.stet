@@ -6,13 +6,13 @@ import ./rules/generator { Crowd }
 import ./rules/grid { Direction, Square }
 import ./rules/hint { Hint }
 import ./rules/party { Move, Party }
-import ./rules/walk { Reach }
 import ./settings
 import ./speaker
 import ./story/cast { Person }
 import ./story/film { Frame }
 import ./story/invitation { Invitation }
 import ./story/narrator
+import ./story/response { Response }
 import ./story/soundtrack
 
 pub var invitation = requested()
@@ -68,48 +68,20 @@ fn enter(chosen: Invitation, leaver: Person?) {
 
 pub fn step(direction: Direction) { play([:step(direction)]) }
 
-// A wave that's `meant` for one person isn't made if someone else would answer it.
-pub fn wave(direction: Direction, meant: Person? = none) {
-  // A double click would otherwise wave at the person behind, which is usually the end of you, or
-  // go ahead with a wave that has just been held back.
-  is_still_waving =
-    @frame.beat is :hesitate(_) | :wave | :reply(_, _) and @frame.heading == direction
-  if is_still_waving { return }
-
-  party = @game.now.party
-  if party.status != :mingling { return }
-  news = film.news_for_wave(@frame.party, party, direction)
-  watcher = party.watcher(direction).map(i => cast.guest(party, i))
-  if not news.is_empty() {
-    show([Frame.still(party, direction, :hesitate(news))])
-  } else if meant is not none and watcher != meant and watcher is some(other) {
-    @remark = "{other.called} is in the way, and would think that you meant them."
-  } else {
-    play([:wave(direction)])
-  }
+pub fn wave(direction: Direction) {
+  respond(response.to_wave(@frame, @game.now.party, direction))
 }
 
-// A click on someone waves at them, and a click on the floor walks there. It goes by the picture,
-// since that's what the person was aiming at.
-pub fn choose(square: Square) {
-  if square == @frame.party.you { return }
-  person = cast.standing_on(@frame.party, square) else return walk(square)
-  if @game.now.party.you.direction_to(square) is some(direction) {
-    wave(direction, meant: person)
-  } else {
-    @remark = "{person.called} isn't in your row or column."
-  }
-}
+pub fn choose(square: Square) { respond(response.to_click(@frame, @game.now.party, square)) }
 
-pub fn leave() {
-  walk(@game.now.party.room.doormat(), and_then: [:step(:north)])
-}
+pub fn leave() { respond(response.to_door(@game.now.party)) }
 
-fn walk(goal: Square, and_then: List<Move> = []) {
-  if Reach(@game.now.party).steps_to(goal) is some(steps) {
-    play(steps + and_then)
-  } else {
-    @remark = "You can't get there from here."
+fn respond(decided: Response) {
+  match decided {
+    :play(moves) => play(moves)
+    :hold_back(direction, news) => show([Frame.still(@game.now.party, direction, :hesitate(news))])
+    :refuse(refusal) => @remark = narrator.explain(refusal)
+    :ignore => {}
   }
 }
 

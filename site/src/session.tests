@@ -5,7 +5,7 @@ import ./helpers {
   arrows, click_each, is_pink, open_quietly, press_each, square_of, square_under, waiter_shown,
   way_of,
 }
-import ./story/cast
+import ./rules/walk { Reach }
 
 with test_tabs
 

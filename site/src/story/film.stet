@@ -1,6 +1,5 @@
 // The rules settle a move at once. This spins it out into frames, for the page to show in turn.
 import json { Json }
-import ../rules/brief
 import ../rules/grid { Direction }
 import ../rules/party { Move, Party }
 
@@ -61,50 +60,6 @@ pub fn Frame.length(self, pause: Pause) -> Duration {
     :reply(_, :pause) => pause.length
     :hesitate(_) | :reply(_, _) | :serve | :stare(_) => 650ms
     :approach => 1400ms
-  }
-}
-
-// What you should see before waving this way, if the picture has got only as far as `shown`.
-pub fn news_for_wave(shown: Party, party: Party, direction: Direction) -> List<News> {
-  var news = List<News>()
-  if news_in_line(shown, party, direction) is some(item) { news.push(item) }
-
-  // Fooling anyone sets the waiter off, wherever he is.
-  if party.reaction(party.you, direction) is :fooled(_)
-      and party.waiter is some(waiter)
-      and waiter.heading != shown.waiter?.heading {
-    news.push(:waiter_turned(waiter.heading))
-  }
-
-  news
-}
-
-// What has changed for whoever the wave would reach.
-fn news_in_line(shown: Party, party: Party, direction: Direction) -> News? {
-  (expected, actual) = (shown.reaction(party.you, direction), party.reaction(party.you, direction))
-  for reaction in [actual, expected] {
-    if reaction is :fooled(i) | :chats(i) | :looks_elsewhere(i) {
-      if party.guests[i].facing != shown.guests[i].facing { return :guest_turned(i) }
-      if party.shuffle(party.guests[i]) != shown.shuffle(shown.guests[i]) {
-        return :arrow_turned(i)
-      }
-    }
-  }
-
-  // Once he's gone, a wave at him could reach a guest, and one that relied on him could finish you.
-  is_trap = actual is :chats(_) or (actual is :fooled(_) and expected == :waiter_ignores)
-  if is_trap and actual != expected and party.waiter != shown.waiter { :waiter_moved } else { none }
-}
-
-// However far behind the picture is, a wave that isn't held back never sends the waiter any way but
-// the one that's showing.
-pub proof fn waiter_walks_as_shown(shown: Party, party: Party, direction: Direction) {
-  require shown.guests.size == party.guests.size
-
-  spec after = party.after_one(:wave(direction))
-  claim if news_for_wave(shown, party, direction).is_empty()
-      and (shown.waiter, party.waiter, after.waiter) is (some(seen), some(was), some(now)) {
-    now.at == was.at or brief.distance(was.at, seen.heading, now.at) == 1
   }
 }
 

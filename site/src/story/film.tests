@@ -61,42 +61,3 @@ test "a film ends where the rules do" (moves: List<Move>) {
   start = plan.puzzle(each("you <v <^*\n. . .", "you <v Wv\n^>?* . .")).start
   expect (shoot(start, moves).last()?.party else start) == start.after(moves)
 }
-
-// You fool the guest above you, and wave to your right before any of that has been shown.
-fn hasty_wave(text: Str) -> List<News> {
-  shown = plan.party(text)
-  expect shown.reaction(shown.you, :north) is :fooled(_)
-  news_for_wave(shown, shown.after([:wave(:north)]), :east)
-}
-
-test "a hasty wave waits for a stare, whatever it would have done" {
-  expect hasty_wave("^> . .\nv> . .\nyou {each("<v? ^>", "<v? .", "v>? .")}") == [:guest_turned(2)]
-}
-
-test "a hasty wave waits for an arrow that the shuffle or the waiter is about to turn" {
-  expect hasty_wave("^> . .\nv> . .\nyou {each("<^ ^>", "<^ .", ">^ .")}") == [:arrow_turned(2)]
-  expect hasty_wave("^> . Wv .\nv> . . .\nyou . <^ ^>") == [:arrow_turned(2)]
-  expect hasty_wave("^> . . .\nv> . W^ .\nyou . <^ ^>") == [:arrow_turned(2)]
-}
-
-test "a hasty wave waits if the waiter is about to leave from behind a guest, or from in front" {
-  expect hasty_wave("^> . . . .\nv> . . . .\nyou . {each("<v . W^", "W^ <v .", "W^ <v ^>")}")
-    == [:waiter_moved]
-}
-
-test "a hasty wave waits for the waiter to turn round, but only if it would fool someone" {
-  expect hasty_wave("^> . . W^\nv> . . .\nyou . <v ^>") == [:waiter_turned(:south)]
-  expect hasty_wave("^> . . W^\nv> . . .\nyou . {each("<v .", ">v ^>", ". .")}").is_empty()
-}
-
-test "if an arrow and the waiter are both about to turn, the remark tells of both" {
-  room = "^> . W^\nv> . .\nyou <^ ^>"
-  frame = Frame.still(plan.party(room), :east, :hesitate(hasty_wave(room)))
-  expect narrator.comment(frame)
-    == "Priya's arrow has changed. The waiter has turned round, and is heading down. Wave again if you mean it."
-}
-
-test "any other hasty wave goes ahead" {
-  expect hasty_wave("^> . . .\nv> . . Wv\nyou . {each("<v", "<v?", ".")} .").is_empty()
-  expect hasty_wave("^> . .\nv> . .\nyou . W^").is_empty()
-}

@@ -1,9 +1,10 @@
-// A line of commentary for each frame.
+// Every remark: the commentary on each frame, the hints, and why a click was refused.
 import ../rules/grid { Direction, Square }
 import ../rules/hint { Hint }
 import ../rules/party { Party }
 import ./cast { Person }
 import ./film { Act, Frame, News }
+import ./response { Refusal }
 
 pub const opening = "Everybody saw."
 
@@ -39,6 +40,14 @@ pub fn whisper(party: Party, hint: Hint) -> Text {
       "Stand on the footprints at {from.label()}, and wave at {name(party, guest)}."
     :leave => "Click the door, or step up from the doormat."
     :dead_end => "There's no way out from here with one wave each. Try undoing."
+  }
+}
+
+pub fn explain(refusal: Refusal) -> Text {
+  match refusal {
+    :out_of_reach => "You can't get there from here."
+    :out_of_line(person) => "{person.called} isn't in your row or column."
+    :in_the_way(person) => "{person.called} is in the way, and would think that you meant them."
   }
 }
 

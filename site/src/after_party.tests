@@ -1,8 +1,7 @@
 // The waiter and the nosy guests, as the page shows them. story/evening.stet has the rooms' plans.
 import test_tabs { BrowserTab, css, wait }
-import ./helpers {
-  arrows, click_each, label_of, open_quietly, press_each, remark, square_of, waiter_shown,
-}
+import ./helpers/picture { arrows, label_of, remark, square_of, waiter_shown }
+import ./helpers/player { click_door, click_each, leave_after, open_quietly, press_each }
 import ./rules/grid { Direction, Square }
 import ./rules/party { Waiter }
 import ./rules/plan
@@ -19,8 +18,7 @@ test "the waiter walks on after each shuffle, and is enough to fool a guest" {
   click_each(tab, "A4 B4")
   expect label_of(tab, "B5").starts_with("B5: Keith, pink") and waiter_shown(tab) == "E2 east"
   expect remark(tab) == "The waiter glides right. That's everyone. Head for the door."
-  tab.click("The door")
-  wait(10s)
+  click_door(tab)
   expect tab.texts(css(".ending p")) == ["Out in 25 turns. Everybody waved exactly once."]
   tab.click("Next room")
   expect tab.is_visible("Room 14 of 18")
@@ -83,9 +81,7 @@ test "a nosy guest turns to stare, arrow and all, and can then be fooled from th
   expect label_of(tab, "C3") == "C3: Maureen, nosy, faces right, shuffles down"
   press_each(tab, "z")
   expect nosy_shown(tab) == "north/east"
-  click_each(tab, "E4 D3 C3 A4 B4 A3 B3")
-  tab.click("The door")
-  wait(10s)
+  leave_after(tab, "E4 D3 C3 A4 B4 A3 B3")
   expect tab.texts(css(".ending p")) == ["Out in 26 turns. Everybody waved exactly once."]
 }
 

@@ -5,7 +5,8 @@
 //     .     Clive   .  Priya  .       Clive faces down, and Priya faces right.
 //     you   .       .  .      .
 import test_tabs { BrowserTab, css, open_tab, wait }
-import ./helpers { arrows, is_pink, open_quietly, press_each, remark, square_of }
+import ./helpers/picture { arrows, is_pink, remark, square_of }
+import ./helpers/player { open_quietly, press_each }
 
 with test_tabs
 

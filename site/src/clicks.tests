@@ -1,8 +1,7 @@
 // Clicks on points of the picture, as a mouse does. That takes Chromium, which knows what's there.
 import test_tabs { BoundingBox, BrowserTab, css, wait }
-import ./helpers {
-  click_each, is_pink, open_quietly, play, press_each, remark, square_of, waiter_shown,
-}
+import ./helpers/picture { is_pink, remark, square_of, waiter_shown }
+import ./helpers/player { click_each, open_quietly, open_still, play, press_each }
 import ./rules/grid { Direction, Square }
 import ./rules/party { Party }
 import ./rules/walk { Reach }
@@ -10,13 +9,6 @@ import ./story/cast { Person }
 import ./story/evening { chapters }
 
 with test_tabs
-
-// Heads would otherwise sway between measuring and clicking.
-fn open_still(address: Str) -> BrowserTab {
-  tab = open_quietly(address)
-  tab.set_reduced_motion(true)
-  tab
-}
 
 // The point is in the picture's units. A square is 100 by 94, and A1's far left corner is (0, 0).
 fn click_at(tab: BrowserTab, x: F64, y: F64) {

@@ -1,6 +1,7 @@
 // app.tests has a plan of the room.
 import test_tabs { wait }
-import ./helpers { click_each, open_quietly, press_each, remark, square_of }
+import ./helpers/picture { remark, square_of }
+import ./helpers/player { click_each, open_quietly, press_each }
 
 with test_tabs
 

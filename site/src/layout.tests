@@ -1,6 +1,7 @@
 // The page in small windows, which is also what zooming in gives it.
 import test_tabs { BoundingBox, BrowserTab, becomes_true, css, wait }
-import ./helpers { click_each, open_quietly, remark }
+import ./helpers/picture { remark }
+import ./helpers/player { click_door, click_each, leave_after, open_quietly, open_still }
 
 with test_tabs
 
@@ -13,8 +14,7 @@ test "the room can be played on a laptop that's zoomed in, and in a short window
   tab = open_quietly("/?room={number}")
   tab.resize(width, height)
   expect square_width(tab) >= 32.0 and not tab.overflows_horizontally(css("html"))
-  tab.click("The door")
-  wait(10s)
+  click_door(tab)
   expect remark(tab).starts_with("You can't leave yet.")
   tab.click(css("[data-square={front_square}]"))
   wait(10s)
@@ -57,10 +57,9 @@ test "in any window, a square is 32 pixels wide, and the room and the buttons ca
   set_time_limit(300s)
 
   // These are the smallest room, the squarest, the largest and one with the longest of titles.
-  tab = open_quietly(
+  tab = open_still(
     "/?{each("room=1", "room=13", "room=18", "seed={"w".repeat(40)}&crowd=heaving")}"
   )
-  tab.set_reduced_motion(true)
   for width in widths {
     for height in heights {
       tab.resize(width, height)
@@ -72,12 +71,9 @@ test "in any window, a square is 32 pixels wide, and the room and the buttons ca
 
 test "in any window, the card that ends a game can be reached, and covers no button" {
   set_time_limit(300s)
-  tab = open_quietly("/?room=1")
-  tab.set_reduced_motion(true)
+  tab = open_still("/?room=1")
   if each(true, false) {
-    click_each(tab, "B4 B3 E3 D3 A2 B2")
-    tab.click("The door")
-    wait(10s)
+    leave_after(tab, "B4 B3 E3 D3 A2 B2")
   } else {
     click_each(tab, "B4 B3 C4 C3")
   }
@@ -97,6 +93,8 @@ test "the page doesn't scroll sideways while a card plops into place" {
   tab = open_quietly("/?room=1")
   tab.resize(320, 300)
   click_each(tab, "B4 B3 E3 D3 A2 B2")
+
+  // This doesn't wait for the move, since the card would have landed by then.
   tab.click("The door")
   expect becomes_true(10s, () => tab.count(css(".ending")) == 1)
   expect not tab.overflows_horizontally(css("html"))
@@ -105,8 +103,7 @@ test "the page doesn't scroll sideways while a card plops into place" {
 test "in a small window, each dialog fits, and its last control can be clicked" {
   set_time_limit(300s)
   (width, height) = each((320, 200), (455, 227))
-  tab = open_quietly("/?room=13")
-  tab.set_reduced_motion(true)
+  tab = open_still("/?room=13")
   tab.resize(width, height)
   for (panel, last) in [
     ("Send one home", css("dialog footer button")),

@@ -1,13 +1,12 @@
 // Practicing with one guest sent home. Room 13 has Bernie at C3, Keith at B4 and Oona at C4.
 import test_tabs { BrowserTab, css, role, wait }
-import ./helpers {
-  arrows, click_each, follow_hint, label_of, open_quietly, press_each, remark, square_of,
-  waiter_shown, way_of,
+import ./helpers/picture { arrows, label_of, remark, square_of, waiter_shown, way_of }
+import ./helpers/player {
+  choose_room, click_door, click_each, follow_hint, gatecrash, leave_after, open_quietly,
+  press_each, results_key, send_home, starred_results,
 }
 
 with test_tabs
-
-const results = "everybody-waves-once.results"
 
 const usual_advice =
   "The waiter counts as someone behind. Fool a guest, and he follows his chevrons one square."
@@ -25,12 +24,6 @@ fn practice_ending(turns: Int) -> List<Text> {
   ]
 }
 
-fn leave_after(tab: BrowserTab, squares: Str) {
-  click_each(tab, squares)
-  tab.click("The door")
-  wait(10s)
-}
-
 // What Rooms says under room 13, and how many stars it shows.
 fn listed_result(tab: BrowserTab) -> (Text, Int) {
   tab.click("Rooms")
@@ -44,7 +37,7 @@ test "practice earns no star and saves nothing, and then leads to the full room"
   leave_after(tab, "C1 C3 C5 C4")
   expect ending(tab) == practice_ending(18) and tab.count(css(".star")) == 0
   expect tab.texts(css(".ending .primary")) == ["Now with everyone"]
-  expect listed_result(tab) == ("3 guests", 0) and tab.stored(:local, results) is none
+  expect listed_result(tab) == ("3 guests", 0) and tab.stored(:local, results_key) is none
 
   tab.click("Now with everyone")
   expect tab.address() == "/?room=13" and tab.is_visible("3 witnesses to go")
@@ -54,13 +47,11 @@ test "practice earns no star and saves nothing, and then leads to the full room"
 }
 
 test "a quicker way out in practice leaves the saved result alone" {
-  saved = `{"by_room":[[13,{"has_star":true,"turns":25}]]}`
-  tab = open_quietly("/")
-  tab.store(:local, results, saved)
-  tab.visit("/?room=13&without=bernie")
+  saved = starred_results([(13, 25)])
+  tab = open_quietly("/?room=13&without=bernie", results: saved)
   leave_after(tab, "A4 B4 C5 C4")
   expect ending(tab) == practice_ending(20)
-  expect listed_result(tab) == ("25 turns", 1) and tab.stored(:local, results) == saved
+  expect listed_result(tab) == ("25 turns", 1) and tab.stored(:local, results_key) == saved
 }
 
 test "the guest stays away through undo, Play again and a reload" {
@@ -95,19 +86,17 @@ test "the hints get you out of room 12 without the Vicar" {
   expect arrows(tab)[0] == "west" and label_of(tab, "D2") == "D2: Tariq, faces up, shuffles left"
   for _ in 0..9 { follow_hint(tab) }
 
-  leave_after(tab, "")
+  click_door(tab)
   expect tab.is_visible("That was only practice.")
 }
 
 test "practice in the last room has no farewell, even with every other room finished" {
   set_time_limit(120s)
-  finished = List.filled_by(18, i => "[{i + 1},\{\"has_star\":true,\"turns\":99}]")
-  tab = open_quietly("/")
-  tab.store(:local, results, "\{\"by_room\":[{finished.join(",")}]}")
-  tab.visit("/?room=18&without=dot")
+  finished = starred_results(List.filled_by(18, i => (i + 1, 99)))
+  tab = open_quietly("/?room=18&without=dot", results: finished)
   for _ in 0..9 { follow_hint(tab) }
 
-  leave_after(tab, "")
+  click_door(tab)
   turns = tab.texts(css(".turns"))[0].cut(' ').0.to_int() else panic("the turns aren't shown")
   expect ending(tab) == practice_ending(turns)
 }
@@ -136,20 +125,12 @@ test "an address gives the full room if it names no guest there, or one who has 
 
 test "Rooms and Gatecrash lead to full rooms, even from practice in the same one" {
   tab = open_quietly("/?room=13&without=keith")
-  tab.click("Rooms")
-  tab.click(css(".rooms a", showing: "The After-Party"))
+  choose_room(tab, "The After-Party")
   expect tab.address() == "/?room=13" and tab.is_visible("3 witnesses to go")
 
   tab.visit("/?seed=s1&crowd=late&without=keith")
-  tab.click("Gatecrash")
-  tab.type("Seed", "s1")
-  tab.click("Let yourself in")
+  gatecrash(tab, "s1")
   expect tab.address() == "/?seed=s1&crowd=late" and tab.is_visible("6 witnesses to go")
-}
-
-fn send_home(tab: BrowserTab, choice: Str) {
-  tab.click("Send one home")
-  tab.click(role(:button, choice))
 }
 
 test "sending Keith home begins the room without him" {
@@ -300,8 +281,7 @@ test "the button and the longest list fit a phone, and a small laptop" {
 
 test "an open list follows Back to a room with fewer guests" {
   tab = open_quietly("/?room=13")
-  tab.click("Rooms")
-  tab.click(css(".rooms a", showing: "The Long Goodbye"))
+  choose_room(tab, "The Long Goodbye")
   tab.click("Send one home")
   expect tab.count(css(".leavers button")) == 10
   tab.back()

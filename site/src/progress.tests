@@ -1,14 +1,13 @@
 // What the browser remembers of the rooms that you've finished.
 import test_tabs { css, wait }
-import ./helpers { click_each, open_quietly, square_of }
+import ./helpers/picture { square_of }
+import ./helpers/player { leave_after, open_quietly }
 
 with test_tabs
 
 test "undoing your way back in through the door leaves the result saved" {
   tab = open_quietly("/?room=1")
-  click_each(tab, "B4 B3 E3 D3 A2 B2")
-  tab.click("The door")
-  wait(10s)
+  leave_after(tab, "B4 B3 E3 D3 A2 B2")
   expect tab.texts(css(".ending p")) == ["Out in 19 turns. Everybody waved exactly once."]
   expect tab.count(css(".ending .star")) == 1
 

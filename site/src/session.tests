@@ -1,10 +1,8 @@
 // Plays the page at random beside a plain list of positions, and reads the picture back each time.
 import random
 import test_tabs { BrowserTab, css, wait }
-import ./helpers {
-  arrows, click_each, is_pink, open_quietly, press_each, square_of, square_under, waiter_shown,
-  way_of,
-}
+import ./helpers/picture { arrows, is_pink, square_of, square_under, waiter_shown, way_of }
+import ./helpers/player { click_each, open_quietly, press_each }
 import ./rules/walk { Reach }
 
 with test_tabs
@@ -149,7 +147,7 @@ test "a wave during a pause is held back if the arrow that's showing is out of d
   press_each(tab, "d")
   check_picture(tab, start.after([:wave(:north)]))
   expect arrows(tab)[dot] != shown[dot]
-  expect helpers.remark(tab) == "Dot's arrow has changed. Wave again if you mean it."
+  expect picture.remark(tab) == "Dot's arrow has changed. Wave again if you mean it."
 
   press_each(tab, "d")
   check_picture(tab, start.after([:wave(:north), :wave(:east)]))

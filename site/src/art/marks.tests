@@ -2,7 +2,7 @@
 // that's hidden, covered, faint, tiny, misplaced or turned the wrong way is noticed. slow/marks.sh
 // runs these tests, and site/test/marks.sh just the first. Their pictures go in tmp/screenshots.
 import test_tabs { BrowserTab, browser_only, css, wait }
-import ../helpers { key_for, open_quietly, play }
+import ../helpers/player { key_for, open_quietly, play }
 import ../story/evening
 
 data Area { x: Int, y: Int, width: Int, height: Int }

@@ -22,6 +22,6 @@ test "the waiter and the nosy guests come only to their own rooms" {
 
 test "nobody is in a room twice" {
   party = chapters[each(0..chapters.size)].start
-  people = List.filled_by(party.guests.size, i => cast.guest(party, i))
+  people = cast.guests(party)
   expect Set.of(people).size == party.guests.size and not people.has(:waiter)
 }

@@ -1,6 +1,7 @@
 // app.tests has a plan of the room.
 import test_tabs { css, open_tab, wait }
-import ../helpers { click_each, is_pink, press_each, remark, square_of, square_under }
+import ../helpers/picture { is_pink, remark, square_of, square_under }
+import ../helpers/player { click_door, click_each, press_each }
 
 with test_tabs
 
@@ -18,8 +19,7 @@ test "a click that can't be obeyed says why" {
   expect remark(tab) == "Maureen isn't in your row or column."
   click_each(tab, "A1")
   expect remark(tab) == "You can't get there from here." and square_of(tab, "you") == (0, 3)
-  tab.click("The door")
-  wait(10s)
+  click_door(tab)
   expect remark(tab) == "You can't leave yet. Not with 3 witnesses."
 }
 
@@ -40,8 +40,7 @@ test "the door opens once everyone is pink" {
   expect tab.count(css(".leaf.open")) == 0
   click_each(tab, "B2")
   expect tab.count(css(".leaf.open")) == 1
-  tab.click("The door")
-  wait(10s)
+  click_door(tab)
   expect remark(tab) == "You slip out into the night."
 }
 

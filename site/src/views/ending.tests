@@ -1,6 +1,7 @@
 // app.tests has a plan of the room.
-import test_tabs { css, open_tab, wait }
-import ../helpers { click_each, open_quietly, press_each, remark, square_of }
+import test_tabs { css, open_tab }
+import ../helpers/picture { remark, square_of }
+import ../helpers/player { click_door, click_each, open_quietly, press_each }
 
 with test_tabs
 
@@ -32,8 +33,7 @@ test "you can leave once everyone is pink, even if they've shuffled across the w
   tab = open_quietly("/?room=7")
   click_each(tab, "B5 B3 E2 C2 E3 D3 D5 D4 A4 C4 A2 B2")
   expect remark(tab).ends_with("That's everyone. Head for the door.")
-  tab.click("The door")
-  wait(10s)
+  click_door(tab)
   expect remark(tab) == "You slip out into the night."
   expect tab.has_text(css(".ending"), "Everybody waved exactly once.")
 }

@@ -1,7 +1,8 @@
 import clock { FakeClock }
 import random
 import test_tabs { BrowserTab, css, open_tab, wait }
-import ../helpers { arrows, follow_hint, label_of, open_quietly, play, press_each }
+import ../helpers/picture { arrows, label_of }
+import ../helpers/player { click_door, follow_hint, gatecrash, open_quietly, play, press_each }
 import ../rules/generator
 import ../rules/room { Room }
 
@@ -10,7 +11,7 @@ with test_tabs
 // What a screen reader says of each square that isn't bare floor.
 fn occupants(tab: BrowserTab, crowd: Crowd) -> List<Text> {
   room = Room { width: crowd.width, height: crowd.height, door: 0, furniture: [] }
-  labels = room.squares().map(at => tab.name_of(css("[data-square={at.label()}]")))
+  labels = room.squares().map(at => label_of(tab, at.label()))
   labels.filter(label => not label.ends_with(": floor"))
 }
 
@@ -62,10 +63,7 @@ test "so does a link to a heaving party" {
 test "a late party is the same on every visit, and following the hints earns its star" {
   set_time_limit(120s)
   tab = open_quietly("/")
-  tab.click("Gatecrash")
-  tab.type("Seed", "abc")
-  tab.type("Crowd", "Late, with 6 guests")
-  tab.click("Let yourself in")
+  gatecrash(tab, "abc", crowd: :late)
   expect tab.address() == "/?seed=abc&crowd=late" and tab.is_visible("6 witnesses to go")
   expect occupants(open_tab(tab.address(), browser: "phone"), :late) == occupants(tab, :late)
   expect occupants(tab, :late) == [
@@ -85,8 +83,7 @@ test "a late party is the same on every visit, and following the hints earns its
 
   for _ in 0..6 { follow_hint(tab) }
 
-  tab.click("The door")
-  wait(10s)
+  click_door(tab)
   expect tab.has_text(css(".ending"), "Everybody waved exactly once.")
 }
 
@@ -99,10 +96,7 @@ test "a seed's room can be played out, and leads on to another" {
 
 test "the address leads a friend to the same room, whatever is in the seed" {
   tab = open_tab("/")
-  tab.click("Gatecrash")
-  tab.type("Seed", " Gin & Tonic #1 + 50% 🍸 ")
-  tab.type("Crowd", "Heaving, with 8 guests")
-  tab.click("Let yourself in")
+  gatecrash(tab, " Gin & Tonic #1 + 50% 🍸 ", crowd: :heaving)
   friend = open_tab(tab.address(), browser: "phone")
   expect friend.texts(css("hgroup h2")) == ["“gin & tonic #1 + 50% 🍸”"]
   expect arrows(friend).size == 8 and arrows(friend) == arrows(tab)
@@ -119,10 +113,7 @@ test "typing the seed of the room that you're in starts it over, which can be un
   tab = open_quietly("/?seed=abc&crowd=lively")
   press_each(tab, "s s")
   expect tab.is_visible("2 turns")
-  tab.click("Gatecrash")
-  tab.type("Seed", "ABC")
-  tab.type("Crowd", "Lively, with 6 guests")
-  tab.click("Let yourself in")
+  gatecrash(tab, "ABC", crowd: :lively)
   wait(10s)
   expect tab.address() == "/?seed=abc&crowd=lively" and tab.is_visible("0 turns")
   tab.click("Undo")
@@ -155,9 +146,7 @@ test "a blank seed is refused, and keys in the dialog don't reach the game" {
 
 test "the same words make the same party, when a phone has curled the apostrophe" {
   tab = open_quietly("/")
-  tab.click("Gatecrash")
-  tab.type("Seed", "Nan’s trifle")
-  tab.click("Let yourself in")
+  gatecrash(tab, "Nan’s trifle")
   expect occupants(tab, :lively) == occupants(open_tab("/?seed=nan's+trifle"), :lively)
 }
 
@@ -183,9 +172,7 @@ test "however the words are typed, they lead to one address" {
       typed.add(rng.choice(spellings(plain)) else panic("it has no spelling"))
     }
 
-    tab.click("Gatecrash")
-    tab.type("Seed", typed)
-    tab.click("Let yourself in")
+    gatecrash(tab, typed)
     expect tab.address() == "/?seed=nan%27s%20%22best%22%20cr%C3%A8me&crowd=cosy"
   }
 }
@@ -200,9 +187,7 @@ test "German and French quotes, a sharp s and a Turkish capital make no other pa
   )
   tab = open_quietly("/")
   for typed in ways.words() {
-    tab.click("Gatecrash")
-    tab.type("Seed", typed)
-    tab.click("Let yourself in")
+    gatecrash(tab, typed)
     expect tab.address() == "/?seed={seed}&crowd=lively"
     expect_labels(tab, labels)
   }

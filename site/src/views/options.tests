@@ -1,5 +1,5 @@
 import test_tabs { open_tab, wait }
-import ../helpers { remark }
+import ../helpers/picture { remark }
 
 test "the options outlast a reload, and the pause is as long as was asked" with test_tabs {
   (pause, after_five_seconds) =

@@ -1,6 +1,7 @@
 import random
 import test_tabs { BrowserTab, css, open_tab, wait }
-import ../helpers { arrows, is_pink, open_quietly, play, press_each, remark, square_of }
+import ../helpers/picture { arrows, is_pink, remark, square_of }
+import ../helpers/player { choose_room, gatecrash, open_quietly, play, press_each, starred_results }
 import ../rules/grid { Direction }
 import ../rules/party { Move }
 import ../story/cast
@@ -25,8 +26,7 @@ test "the whole evening can be played, and every guest goes where their arrow po
     expect not tab.is_visible("That's the whole party. Nobody will ever speak of it again.")
     if n > 0 { tab.click("Next room") }
     expect tab.texts(css("hgroup h2")) == [chapter.title]
-    party = chapter.start
-    people = List.filled_by(party.guests.size, i => cast.guest(party, i))
+    people = cast.guests(chapter.start)
     for move in chapter.puzzle().solution {
       if move is :wave(_) { wave_and_check_arrows(tab, move, people) } else { play(tab, [move]) }
     }
@@ -54,18 +54,8 @@ test "the best result is kept, and the next visit starts in the next room" {
   expect tab.texts(css(".rooms small"))[..2] == ["19 turns", "4 guests"]
 }
 
-// As the page saved them when it had twelve rooms. Each took 100 turns more than its number.
-fn open_with_results(address: Str, rooms: [Int]) -> BrowserTab {
-  results = rooms.map(room => "[{room},\{\"has_star\":true,\"turns\":{100 + room}}]")
-  tab = open_quietly("/")
-  tab.store(:local, "everybody-waves-once.results", "\{\"by_room\":[{results.join(",")}]}")
-  tab.visit(address)
-  tab.reload()
-  tab
-}
-
 test "someone who finished the first twelve rooms comes back to the thirteenth" {
-  tab = open_with_results("/", List.filled_by(12, i => i + 1))
+  tab = open_quietly("/", results: starred_results(List.filled_by(12, i => (i + 1, 101 + i))))
   expect tab.is_visible("Room 13 of 18")
   play(tab, evening.chapters[12].puzzle().solution)
   tab.reload()
@@ -79,7 +69,7 @@ test "someone who finished the first twelve rooms comes back to the thirteenth" 
 test "Next room goes back to a skipped room only after the last" {
   set_time_limit(120s)
   (room, next) = each((12, 13), (18, 3))
-  tab = open_with_results("/?room={room}", [1, 2, 13])
+  tab = open_quietly("/?room={room}", results: starred_results([(1, 101), (2, 102), (13, 113)]))
   play(tab, evening.chapters[room - 1].puzzle().solution)
   tab.click("Next room")
   expect tab.is_visible("Room {next} of 18")
@@ -114,8 +104,7 @@ test "leaving in the middle of a pause leaves it behind, and Back returns" {
   tab = open_tab("/?room=1")
   tab.press("right")
   tab.press("w")
-  tab.click("Rooms")
-  tab.click(css(".rooms a", showing: "The Buffet"))
+  choose_room(tab, "The Buffet")
   wait(10s)
   expect tab.is_visible("Room 3 of 18") and tab.count(css("dialog")) == 0
   expect remark(tab) == "Everybody saw." and tab.is_disabled("Undo")
@@ -130,8 +119,7 @@ test "an address with no such room leads to the first" {
 test "choosing the room that you're in starts it over, which can be undone" {
   tab = open_quietly("/?room=1")
   press_each(tab, "right w")
-  tab.click("Rooms")
-  tab.click(css(".rooms a", showing: "The Hall"))
+  choose_room(tab, "The Hall")
   expect tab.is_visible("0 turns")
   press_each(tab, "z")
   expect tab.is_visible("2 turns") and is_pink(tab, "clive")
@@ -158,13 +146,9 @@ test "Back returns to the room that you finished, though its address didn't name
 
 fn ask_for(tab: BrowserTab, chosen: Invitation) {
   if chosen is :gatecrash(seed, crowd) {
-    tab.click("Gatecrash")
-    tab.type("Seed", seed)
-    tab.type("Crowd", "{crowd.label}, with {crowd.guests} guests")
-    tab.click("Let yourself in")
+    gatecrash(tab, seed, crowd: crowd)
   } else {
-    tab.click("Rooms")
-    tab.click(css(".rooms a", showing: chosen.venue().title))
+    choose_room(tab, chosen.venue().title)
   }
 }
 

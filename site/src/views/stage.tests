@@ -1,7 +1,6 @@
 import test_tabs { css, open_tab, wait }
-import ../helpers {
-  click_each, follow_hint, is_pink, open_quietly, press_each, remark, square_of, square_under,
-}
+import ../helpers/picture { is_pink, remark, square_of, square_under }
+import ../helpers/player { click_each, follow_hint, open_quietly, press_each }
 
 with test_tabs
 

@@ -1,41 +1,6 @@
-// Reads the picture back, for the page tests.
-import test_tabs { BrowserTab, css, open_blank_tab, wait }
-import ./rules/grid { Square }
-import ./rules/party { Move }
-
-// Sound moves a test from the simulated browser to Chromium, which is slow for a long game.
-pub fn open_quietly(address: Str) -> BrowserTab {
-  tab = open_blank_tab()
-  tab.store(:local, "everybody-waves-once.settings", `{"pause": "awful", "has_sound": false}`)
-  tab.visit(address)
-  tab
-}
-
-pub fn press_each(tab: BrowserTab, keys: Str) {
-  for key in keys.words() {
-    tab.press(key)
-    wait(10s)
-  }
-}
-
-pub fn key_for(move: Move) -> Text {
-  match move {
-    :step(direction) => "{direction.word}"
-    :wave(direction) => "shift+{direction.word}"
-  }
-}
-
-pub fn play(tab: BrowserTab, moves: [Move]) {
-  for move in moves { press_each(tab, key_for(move)) }
-}
-
-// Takes squares such as "B4 B3".
-pub fn click_each(tab: BrowserTab, squares: Str) {
-  for square in squares.words() {
-    tab.click(css("[data-square={square}]"))
-    wait(10s)
-  }
-}
+// Reads the page back, for the page tests. Nothing here changes it.
+import test_tabs { BrowserTab, css }
+import ../rules/grid { Square }
 
 // The column and row that someone is drawn on, counting from 0.
 pub fn square_of(tab: BrowserTab, person: Str) -> (Int, Int)? {
@@ -87,16 +52,3 @@ pub fn waiter_shown(tab: BrowserTab) -> Text? {
 
 // What a screen reader says of a square.
 pub fn label_of(tab: BrowserTab, square: Str) -> Text { tab.name_of(css("[data-square={square}]")) }
-
-pub fn follow_hint(tab: BrowserTab) {
-  tab.press("h")
-  hint = remark(tab)
-  if hint.strip_prefix("Stand on the footprints at ") is some(rest) {
-    click_each(tab, rest.first_bytes(2))
-  }
-
-  name = tab.texts(css(".roster li")).first_where(it => hint.contains(it))
-    else panic("the hint names nobody")
-  tab.click(css(".target[aria-label*='{name}']"))
-  wait(10s)
-}

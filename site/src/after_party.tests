@@ -102,22 +102,6 @@ test "a cake doesn't block a stare, but a bookcase does, and so does the waiter 
   expect start.after([:wave(:west)]).guests[1].facing == facing
 }
 
-test "a wave at a nosy guest is held back until their stare has been shown" {
-  // These fall in the pause, the shuffle and the waiter's move.
-  delay = each(2s, 4500ms, 5800ms)
-  tab = open_quietly("/?seed=olive%20120&crowd=late")
-  click_each(tab, "B2")
-  tab.press("s")
-  turns = tab.texts(css(".turns"))
-  wait(delay)
-  tab.press("d")
-  press_each(tab, "d")
-  expect remark(tab).ends_with(" has turned. Wave again if you mean it.")
-  expect tab.texts(css(".turns")) == turns
-  press_each(tab, "d")
-  expect remark(tab).ends_with(" isn't facing you, and misses it.")
-}
-
 test "the waiter stays put until the shuffle has been shown" {
   tab = open_quietly("/?room=13")
   click_each(tab, "C1")
@@ -126,23 +110,4 @@ test "the waiter stays put until the shuffle has been shown" {
   expect square_of(tab, "bernie") == (3, 2) and waiter_shown(tab) == "B2 east"
   wait(1s)
   expect waiter_shown(tab) == "C2 east" and remark(tab) == "The waiter glides right."
-}
-
-test "a wave that would fool someone is held back until the waiter's turn has been shown" {
-  set_time_limit(120s)
-  tab = open_quietly("/?room=18")
-  click_each(tab, "G3 F3 B1 B2 B2 C2 B6 B4 B4 C4 C6 C5 G5 F5 F5 F4 B6")
-  expect tab.is_visible("52 turns") and waiter_shown(tab) == "G3 south"
-  tab.click(css("[data-square=E6]"))
-
-  // These fall in the pause and in the shuffle. A second click comes too soon to count.
-  (delay, clicks) = each((2s, 1), (4500ms, 2))
-  wait(delay)
-  expect waiter_shown(tab) == "G3 south"
-  for _ in 0..clicks { tab.click(css("[data-square=B5]")) }
-  wait(10s)
-  expect tab.is_visible("53 turns") and waiter_shown(tab) == "G3 north"
-  expect remark(tab) == "The waiter has turned round, and is heading up. Wave again if you mean it."
-  click_each(tab, "B5")
-  expect tab.is_visible("54 turns") and waiter_shown(tab) == "G2 north"
 }

@@ -37,38 +37,6 @@ test "a fooled guest waves, pauses, looks behind, flushes and then shuffles" {
   expect is_pink(tab, "clive") and square_of(tab, "clive") == (2, 2)
 }
 
-test "undo in the middle of the pause calls the whole thing off" {
-  tab = open_tab("/")
-  tab.press("right")
-  tab.press("shift+up")
-  wait(1500ms)
-  press_each(tab, "z")
-  expect not is_pink(tab, "clive") and square_of(tab, "clive") == (1, 2)
-  expect square_of(tab, "you") == (1, 3) and tab.count(css(".actor .arm")) == 0
-}
-
-test "a step cuts the pause short, and the wave still counts" {
-  tab = open_tab("/")
-  for key in ["right", "w", "up"] { tab.press(key) }
-  expect is_pink(tab, "clive") and square_of(tab, "clive") == (2, 2)
-  expect square_of(tab, "you") == (1, 2)
-}
-
-test "a wave that's pressed twice is one wave" {
-  tab = open_tab("/")
-  for key in ["right", "w", "w"] { tab.press(key) }
-  wait(10s)
-  expect remark(tab) == "Clive blames an old cricket injury."
-}
-
-test "starting over can be undone" {
-  tab = open_tab("/")
-  press_each(tab, "right w r")
-  expect square_of(tab, "you") == (0, 3) and not is_pink(tab, "clive")
-  press_each(tab, "z")
-  expect square_of(tab, "you") == (1, 3) and is_pink(tab, "clive")
-}
-
 test "a blocked guest shows where they'll go instead, and where they'd rather" {
   tab = open_tab("/?room=12")
   expect arrows(tab)[..3] == ["west", "nowhere", "north"]

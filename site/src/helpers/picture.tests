@@ -1,6 +1,8 @@
 // Reads the page back, for the page tests. Nothing here changes it.
 import test_tabs { BrowserTab, css }
 import ../rules/grid { Square }
+import ../rules/party { Party }
+import ../story/cast
 
 // The column and row that someone is drawn on, counting from 0.
 pub fn square_of(tab: BrowserTab, person: Str) -> (Int, Int)? {
@@ -52,3 +54,29 @@ pub fn waiter_shown(tab: BrowserTab) -> Text? {
 
 // What a screen reader says of a square.
 pub fn label_of(tab: BrowserTab, square: Str) -> Text { tab.name_of(css("[data-square={square}]")) }
+
+// The picture has to show everyone where and how this party has them.
+pub fn check_picture(tab: BrowserTab, party: Party) {
+  expect square_of(tab, "you") == (party.you.x, party.you.y)
+  expect tab.is_visible(css(".ending")) == (party.status != :mingling)
+  expect waiter_shown(tab) == party.waiter.map(it => "{it.at.label()} {it.heading.name}")
+  if party.status != :mingling { return }
+
+  expect arrows(tab) == party.guests.map(guest => "{party.shuffle(guest)?.name else "nowhere"}")
+  for i, guest in party.guests {
+    who = cast.guest(party, i).name
+    expect square_of(tab, who) == (guest.at.x, guest.at.y) and is_pink(tab, who) == guest.is_pink
+    expect tab.attribute(css("[data-person={who}] .figure"), "data-gaze") == guest.facing.name
+    expect (tab.count(css("[data-person={who}] .opera-glasses")) == 1) == guest.is_nosy
+    expect square_under(tab, "[data-guest='{i}']") == (guest.at.x, guest.at.y)
+
+    favored = guest.facing.turned(guest.favors)
+    dotted = "[data-guest='{i}'] .blocked"
+    if party.guest_at(guest.at.next(favored)) is none
+        and party.waiter?.at != guest.at.next(favored) {
+      expect tab.count(css(dotted)) == 0
+    } else {
+      expect way_of(tab, dotted) == favored.name
+    }
+  }
+}

@@ -1,7 +1,9 @@
 // Does what a player would, for the page tests. Each move is given time to be shown.
 import test_tabs { BrowserTab, css, open_blank_tab, role, wait }
 import ../rules/generator { Crowd }
-import ../rules/party { Move }
+import ../rules/grid { Direction, Square }
+import ../rules/party { Move, Party }
+import ../rules/walk { Reach }
 import ./picture { remark }
 
 // Sound moves a test from the simulated browser to Chromium, which is slow for a long game.
@@ -44,6 +46,13 @@ pub fn key_for(move: Move) -> Text {
   }
 }
 
+pub table wave_key(direction: Direction) -> Str {
+  :north => "w"
+  :west  => "a"
+  :south => "s"
+  :east  => "d"
+}
+
 pub fn play(tab: BrowserTab, moves: [Move]) {
   for move in moves { press_each(tab, key_for(move)) }
 }
@@ -64,6 +73,18 @@ pub fn click_door(tab: BrowserTab) {
 pub fn leave_after(tab: BrowserTab, squares: Str) {
   click_each(tab, squares)
   click_door(tab)
+}
+
+// Each guest who could be fooled next, pink or not, with a square to do it from.
+pub fn chances(party: Party) -> List<(Int, Square)> {
+  var found = List<(Int, Square)>()
+  for from in Reach(party).squares() {
+    for direction in Direction.all {
+      if party.reaction(from, direction) is :fooled(i) { found.push((i, from)) }
+    }
+  }
+
+  found
 }
 
 pub fn follow_hint(tab: BrowserTab) {

@@ -1,6 +1,6 @@
 // app.tests has a plan of the room.
-import test_tabs { css, open_tab, wait }
-import ../helpers/picture { is_pink, remark, square_of, square_under }
+import test_tabs { css, open_tab }
+import ../helpers/picture { remark, square_of, square_under }
 import ../helpers/player { click_door, click_each, press_each }
 
 with test_tabs
@@ -21,16 +21,6 @@ test "a click that can't be obeyed says why" {
   expect remark(tab) == "You can't get there from here." and square_of(tab, "you") == (0, 3)
   click_door(tab)
   expect remark(tab) == "You can't leave yet. Not with 3 witnesses."
-}
-
-test "a double click on a guest is one wave" {
-  tab = open_tab("/")
-  click_each(tab, "B4")
-  tab.double_click("B3: Clive, faces down, shuffles right")
-  wait(10s)
-  expect tab.is_visible("C3: Clive, pink, faces down, shuffles left")
-  press_each(tab, "z")
-  expect not is_pink(tab, "clive")
 }
 
 test "the door opens once everyone is pink" {

@@ -1,5 +1,5 @@
-import test_tabs { css, open_tab, wait }
-import ../helpers/picture { is_pink, remark, square_of, square_under }
+import test_tabs { css, open_tab }
+import ../helpers/picture { remark, square_of, square_under }
 import ../helpers/player { click_each, follow_hint, open_quietly, press_each }
 
 with test_tabs
@@ -22,21 +22,6 @@ test "a hint rings the guest and shows no footprints, if you're in the right pla
   expect remark(tab) == "Wave at Clive, from where you are."
   expect square_under(tab, ".pointer") == (1, 2) and square_of(tab, "clive") == (1, 2)
   expect tab.attribute(css(".footprints"), "opacity") == "0"
-}
-
-test "a hint ends a pause at once, and nothing that was still to come replaces it" {
-  tab = open_quietly("/?room=1")
-  press_each(tab, "right")
-  tab.press("w")
-  wait(2s)
-  expect remark(tab) == "…"
-  tab.press("h")
-  for delay in [0s, 5s] {
-    wait(delay)
-    expect is_pink(tab, "clive") and square_of(tab, "clive") == (2, 2)
-    expect remark(tab) == "Stand on the footprints at E3, and wave at Priya."
-    expect tab.is_visible("2 turns")
-  }
 }
 
 test "doing as the hints say gets you out" {

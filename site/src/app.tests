@@ -52,15 +52,6 @@ test "random clicks don't break the page" {
   open_quietly("/?room=5").run_random_steps(80)
 }
 
-test "the largest and the squarest rooms fit a phone, and a small laptop" {
-  (width, height) = each((360, 740), (1280, 720))
-  tab = open_tab("/?room={each(12, 13, 18)}")
-  tab.resize(width, height)
-  expect not tab.overflows_horizontally(css("html"))
-  controls = tab.bounding_box(css(".controls"))
-  expect controls.y + controls.height <= F64(height)
-}
-
 fn middle_x(tab: BrowserTab, selector: Str) -> F64 {
   box = tab.bounding_box(css(selector))
   box.x + box.width / 2.0

@@ -1,7 +1,9 @@
-// The page in small windows, which is also what zooming in gives it.
-import test_tabs { BoundingBox, BrowserTab, becomes_true, css, wait }
+// How the page fits its window: a laptop's, a phone's, or the small one that zooming in gives it.
+import test_tabs { BoundingBox, BrowserTab, becomes_true, css, open_tab, wait }
 import ./helpers/picture { remark }
-import ./helpers/player { click_door, click_each, leave_after, open_quietly, open_still }
+import ./helpers/player {
+  click_door, click_each, leave_after, open_quietly, open_still, press_each,
+}
 
 with test_tabs
 
@@ -30,6 +32,15 @@ test "a laptop that isn't zoomed in, and an upright phone, give the room the spa
   tab = open_quietly("/?room=1")
   tab.resize(width, height)
   expect square_width(tab).round() == due
+}
+
+test "the largest and the squarest rooms fit a phone, and a small laptop" {
+  (width, height) = each((360, 740), (1280, 720))
+  tab = open_tab("/?room={each(12, 13, 18)}")
+  tab.resize(width, height)
+  expect not tab.overflows_horizontally(css("html"))
+  controls = tab.bounding_box(css(".controls"))
+  expect controls.y + controls.height <= F64(height)
 }
 
 // These are on both sides of each width at which the layout changes, with room for a scroll bar.
@@ -118,5 +129,23 @@ test "in a small window, each dialog fits, and its last control can be clicked" 
     expect not tab.overflows_horizontally(css("dialog"))
     tab.click(last)
     if tab.is_visible(css("dialog")) { tab.click("Close") }
+  }
+}
+
+test "Send one home and its longest list fit a phone, and a small laptop" {
+  set_time_limit(120s)
+  (width, height) = each((320, 640), (360, 740), (1280, 720))
+  tab = open_quietly("/?room=18&without=vicar")
+  press_each(tab, "up")
+  tab.resize(width, height)
+  expect not tab.overflows_horizontally(css("html"))
+  expect not tab.overflows_horizontally(css(".menu > :first-child"))
+  tab.click("Send one home")
+  wait(1s)
+  expect tab.is_visible(css(".warning")) and not tab.overflows_horizontally(css("dialog"))
+  for part in ["dialog", "dialog footer"] {
+    box = tab.bounding_box(css(part))
+    expect box.x >= 0.0 and box.x + box.width <= F64(width)
+    expect box.y >= 0.0 and box.y + box.height <= F64(height)
   }
 }

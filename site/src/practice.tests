@@ -1,5 +1,5 @@
 // Practicing with one guest sent home. Room 13 has Bernie at C3, Keith at B4 and Oona at C4.
-import test_tabs { BrowserTab, css, role, wait }
+import test_tabs { BrowserTab, css, role }
 import ./helpers/picture { arrows, label_of, remark, square_of, waiter_shown, way_of }
 import ./helpers/player {
   choose_room, click_door, click_each, follow_hint, gatecrash, leave_after, open_quietly,
@@ -259,24 +259,6 @@ test "a guest can be sent home from a seed's room, whatever is in the seed" {
   tab.reload()
   expect tab.texts(css("hgroup h2")) == ["“a&without=dot #”"]
   expect card(tab) == "{leaver} has gone home." and tab.is_visible("7 witnesses to go")
-}
-
-test "the button and the longest list fit a phone, and a small laptop" {
-  set_time_limit(120s)
-  (width, height) = each((320, 640), (360, 740), (1280, 720))
-  tab = open_quietly("/?room=18&without=vicar")
-  press_each(tab, "up")
-  tab.resize(width, height)
-  expect not tab.overflows_horizontally(css("html"))
-  expect not tab.overflows_horizontally(css(".menu > :first-child"))
-  tab.click("Send one home")
-  wait(1s)
-  expect tab.is_visible(css(".warning")) and not tab.overflows_horizontally(css("dialog"))
-  for part in ["dialog", "dialog footer"] {
-    box = tab.bounding_box(css(part))
-    expect box.x >= 0.0 and box.x + box.width <= F64(width)
-    expect box.y >= 0.0 and box.y + box.height <= F64(height)
-  }
 }
 
 test "an open list follows Back to a room with fewer guests" {

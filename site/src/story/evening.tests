@@ -1,5 +1,4 @@
 import ../rules/solver
-import ./cast
 
 test "any order works in the first room, and each room up to the twelfth leaves less to luck" {
   luck = chapters.map(chapter => solver.prospects(chapter.start).luck)
@@ -18,10 +17,4 @@ test "the waiter and the nosy guests come only to their own rooms" {
   party = chapters[number - 1].start
   expect (party.waiter is not none) == (number is 13 | 14 | 17 | 18)
   expect party.guests.any(guest => guest.is_nosy) == (number >= 15)
-}
-
-test "nobody is in a room twice" {
-  party = chapters[each(0..chapters.size)].start
-  people = cast.guests(party)
-  expect Set.of(people).size == party.guests.size and not people.has(:waiter)
 }

@@ -2,9 +2,6 @@
 import test_tabs { BrowserTab, css, wait }
 import ./helpers/picture { arrows, label_of, remark, square_of, waiter_shown }
 import ./helpers/player { click_door, click_each, leave_after, open_quietly, press_each }
-import ./rules/grid { Direction, Square }
-import ./rules/party { Waiter }
-import ./rules/plan
 
 with test_tabs
 
@@ -58,13 +55,6 @@ test "once every guest is pink, the waiter changes places with you and keeps his
   expect waiter_shown(tab) == "D2 east"
 }
 
-test "a guest gets a square that the waiter was heading for too" {
-  start = plan.party("lamp . you . .\n. . . Wv .\n. . ^> . .\n. <v v< . .\n. . . . .", door: 3)
-  after = start.after([:wave(:south)])
-  expect start.shuffle(start.guests[0]) == :east and after.guests[0].at.label() == "D3"
-  expect after.waiter == Waiter { at: Square(3, 1), heading: :north }
-}
-
 // The way that the nosy guest in room 15 is drawn facing, and the way of their arrow.
 fn nosy_shown(tab: BrowserTab) -> Text {
   gaze = tab.attribute(css("[data-person=maureen] .figure"), "data-gaze") else "missing"
@@ -83,23 +73,6 @@ test "a nosy guest turns to stare, arrow and all, and can then be fooled from th
   expect nosy_shown(tab) == "north/east"
   leave_after(tab, "E4 D3 C3 A4 B4 A3 B3")
   expect tab.texts(css(".ending p")) == ["Out in 26 turns. Everybody waved exactly once."]
-}
-
-test "a cake doesn't block a stare, but a bookcase does, and so does the waiter where he ends up" {
-  (d2, d3, facing) = each(
-    (".", "cake", Direction.east),
-    (".", "books", Direction.north),
-    ("Wv", ".", Direction.north),
-    (".", "W^", Direction.east),
-  )
-  start = plan.party("""
-    lamp . . . . .
-    . . . {d2} . .
-    . <^ ^>? {d3} . .
-    . <^ . . >^ you
-    . . . . . .
-    """)
-  expect start.after([:wave(:west)]).guests[1].facing == facing
 }
 
 test "the waiter stays put until the shuffle has been shown" {

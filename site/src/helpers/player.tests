@@ -39,6 +39,10 @@ pub fn press_each(tab: BrowserTab, keys: Str) {
   }
 }
 
+// The keys for the shortest way out of the first room.
+pub const through_the_hall =
+  "right w right right right up a left down left left left up up d right right up up"
+
 pub fn key_for(move: Move) -> Text {
   match move {
     :step(direction) => "{direction.word}"

@@ -86,6 +86,13 @@ test "the waiter moves after the shuffle" {
   expect played("W> . .\nyou <^ <^", :wave(:east)) == party("W< <^* .\nyou . <^")
 }
 
+test "a guest gets a square that the waiter was heading for too" {
+  start = party("lamp . you . .\n. . . Wv .\n. . ^> . .\n. <v v< . .\n. . . . .", door: 3)
+  after = start.after([:wave(:south)])
+  expect start.shuffle(start.guests[0]) == :east and after.guests[0].at.label() == "D3"
+  expect after.waiter == Waiter { at: Square(3, 1), heading: :north }
+}
+
 test "the waiter is no witness, and keeps his heading as he lets you past" {
   expect played("you Wv <^*", :step(:east)) == party("Wv you <^*")
   expect played("you Wv <^*", :step(:north)).status == :gone
@@ -112,6 +119,23 @@ test "a nosy guest looks once the shuffle and the waiter's move are over" {
   expect onlooker("^>?", below: "W^") == :north
   expect onlooker("^>?", between: "Wv") == :west
   expect played(". . .\nyou <^ ^>?", :wave(:east)) == party(". <^* .\nyou . ^>?")
+}
+
+test "a cake doesn't block a stare, but a bookcase does, and so does the waiter where he ends up" {
+  (d2, d3, facing) = each(
+    (".", "cake", Direction.east),
+    (".", "books", Direction.north),
+    ("Wv", ".", Direction.north),
+    (".", "W^", Direction.east),
+  )
+  start = party("""
+    lamp . . . . .
+    . . . {d2} . .
+    . <^ ^>? {d3} . .
+    . <^ . . >^ you
+    . . . . . .
+    """)
+  expect start.after([:wave(:west)]).guests[1].facing == facing
 }
 
 test "every nosy guest in sight turns, and keeps their hand, but the fooled one doesn't" {

@@ -1,7 +1,8 @@
 // app.tests has a plan of the room.
 import test_tabs { css, open_tab }
 import ../helpers/picture { remark, square_of }
-import ../helpers/player { click_door, click_each, open_quietly, press_each }
+import ../helpers/player { click_door, click_each, open_quietly, play, press_each, starred_results }
+import ../story/evening
 
 with test_tabs
 
@@ -36,4 +37,13 @@ test "you can leave once everyone is pink, even if they've shuffled across the w
   click_door(tab)
   expect remark(tab) == "You slip out into the night."
   expect tab.has_text(css(".ending"), "Everybody waved exactly once.")
+}
+
+test "Next room goes back to a skipped room only after the last" {
+  set_time_limit(120s)
+  (room, next) = each((12, 13), (18, 3))
+  tab = open_quietly("/?room={room}", results: starred_results([(1, 101), (2, 102), (13, 113)]))
+  play(tab, evening.chapters[room - 1].puzzle().solution)
+  tab.click("Next room")
+  expect tab.is_visible("Room {next} of 18")
 }

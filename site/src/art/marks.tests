@@ -3,6 +3,7 @@
 // runs these tests, and site/test/marks.sh just the first. Their pictures go in tmp/screenshots.
 import test_tabs { BrowserTab, browser_only, css, wait }
 import ../helpers/player { key_for, open_quietly, play }
+import ../rules/room { Room }
 import ../story/evening
 
 data Area { x: Int, y: Int, width: Int, height: Int }
@@ -97,7 +98,7 @@ fn Screen.pixels(self, length: F64) -> Int {
   (length * @pixel_ratio).round().to_int() else panic("that isn't a length")
 }
 
-// This room has ten guests, and every kind of pink mark. Room 18 is the same size.
+// This room has ten guests, and every kind of pink mark.
 const long_goodbye = evening.chapters[11]
 
 fn open_room(number: Int, screen: Screen) -> BrowserTab {
@@ -106,17 +107,19 @@ fn open_room(number: Int, screen: Screen) -> BrowserTab {
   tab
 }
 
-// Each mark that can be seen anywhere on the floor, as in "B3 left".
-fn marks_in_sight(tab: BrowserTab, screen: Screen, occasion: Str) -> List<Text> {
+// Each mark that can be seen anywhere on this room's floor, as in "B3 left".
+fn marks_in_sight(tab: BrowserTab, room: Room, screen: Screen, occasion: Str) -> List<Text> {
   name = "marks-{occasion}-{screen.name}"
   tab.screenshot(name)
-  squares = long_goodbye.start.room.squares()
+  squares = room.squares()
   areas = tab.bounding_boxes(css("[data-square] rect")).map(box => Area {
     x: screen.pixels(box.x),
     y: screen.pixels(box.y),
     width: screen.pixels(box.width),
     height: screen.pixels(box.height),
   })
+
+  expect areas.size == squares.size
 
   var found = List<Text>()
   for i, colors in Screenshots.crop(name, areas) {
@@ -137,7 +140,7 @@ test "every guest's mark can be seen, on a laptop and on a phone" {
   browser_only()
   set_time_limit(120s)
   screen = each(Screen.all)
-  expect marks_in_sight(open_room(12, screen), screen, "start").join(", ")
+  expect marks_in_sight(open_room(12, screen), long_goodbye.start.room, screen, "start").join(", ")
     == "B3 down, C2 left, C5 up, D2 cross, D4 left, E2 up, E3 left, F3 up, F4 cross, F5 down"
 }
 
@@ -151,10 +154,10 @@ test "the marks can be seen in the gloom of a pause, and once everyone is pink" 
   tab.press(key_for(moves[last_wave]))
   wait(2s)
   expect tab.count(css(".spotlight")) == 1
-  expect marks_in_sight(tab, :laptop, "pause")
+  expect marks_in_sight(tab, long_goodbye.start.room, :laptop, "pause")
     == marks_due(long_goodbye.start.after(moves[..last_wave]))
   wait(10s)
-  expect marks_in_sight(tab, :laptop, "pink")
+  expect marks_in_sight(tab, long_goodbye.start.room, :laptop, "pink")
     == marks_due(long_goodbye.start.after(moves[..last_wave + 1]))
 }
 
@@ -169,7 +172,8 @@ test "no mark is under a hint's ring, or under the ring that shows where a guest
   tab.press("h")
   tab.hover("D2: Tariq, faces up, shuffles nowhere")
   expect tab.is_visible(css(".pointer"))
-  expect marks_in_sight(tab, :laptop, "rings") == marks_due(long_goodbye.start.after(moves))
+  expect marks_in_sight(tab, long_goodbye.start.room, :laptop, "rings")
+    == marks_due(long_goodbye.start.after(moves))
 }
 
 test "the waiter and the nosy guests hide no marks, and his heading isn't taken for an arrow" {
@@ -178,8 +182,9 @@ test "the waiter and the nosy guests hide no marks, and his heading isn't taken 
   screen = each(Screen.all)
   finale = evening.chapters[17].puzzle()
   tab = open_room(18, screen)
-  expect marks_in_sight(tab, screen, "finale") == marks_due(finale.start)
+  expect marks_in_sight(tab, finale.start.room, screen, "finale") == marks_due(finale.start)
   moves = finale.solution[..finale.solution.size / 2]
   play(tab, moves)
-  expect marks_in_sight(tab, screen, "halfway") == marks_due(finale.start.after(moves))
+  expect marks_in_sight(tab, finale.start.room, screen, "halfway")
+    == marks_due(finale.start.after(moves))
 }

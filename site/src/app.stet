@@ -24,7 +24,7 @@ view Page() {
         <small>{session.invitation.caption()}</small>
         <h2>{session.venue.title}</h2>
         <p>
-          if session.away is some(person) {
+          if session.absentee is some(person) {
             "{person.called} has gone home."
           } else {
             {session.venue.advice}

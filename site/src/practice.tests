@@ -254,11 +254,11 @@ test "a guest can be sent home from a seed's room, whatever is in the seed" {
 
   tab.visit("/?seed=a%26without%3Ddot%20%23&crowd=heaving")
   tab.click("Send one home")
-  leaver = tab.texts(css(".leavers :enabled"))[0]
-  tab.click(role(:button, leaver))
+  absentee = tab.texts(css(".leavers :enabled"))[0]
+  tab.click(role(:button, absentee))
   tab.reload()
   expect tab.texts(css("hgroup h2")) == ["“a&without=dot #”"]
-  expect card(tab) == "{leaver} has gone home." and tab.is_visible("7 witnesses to go")
+  expect card(tab) == "{absentee} has gone home." and tab.is_visible("7 witnesses to go")
 }
 
 test "an open list follows Back to a room with fewer guests" {

@@ -26,7 +26,7 @@ pub fn first_unfinished_room() -> Int? {
 
 pub fn record(room: Int, end: Position) {
   // Practice never changes a saved result.
-  proved require end.party.away is none
+  proved require end.party.absentee_index is none
 
   latest = Result { has_star: end.repeats == 0, turns: end.turns }
   @saved.change(it => {

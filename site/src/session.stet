@@ -17,10 +17,10 @@ import ./story/soundtrack
 
 pub var invitation = requested()
 pub var venue = @invitation.venue()
-pub var game = Game(@venue.puzzle_without(requested_leaver()))
+pub var game = Game(@venue.puzzle_without(requested_absentee()))
 
 // While a guest is away, the game is only practice.
-pub live away = cast.gone_home(@game.now.party)
+pub live absentee = cast.absentee(@game.now.party)
 
 // The game is always up to date. While a move is being shown, the picture lags behind it.
 var moving_frame: Frame? = none
@@ -34,34 +34,34 @@ pub var hint: Hint? = none
 // An address that names no room leads to the first one that hasn't been finished.
 fn requested() -> Invitation {
   crowd = Crowd.from_name(router.query("crowd") else "") else Crowd.lively
-  Invitation.from_seed(router.query("seed") else "", crowd)
+  Invitation.from_link(router.query("seed") else "", crowd)
     else Invitation.to_room(router.query("room")?.to_int() else 0)
     else Invitation.room(progress.first_unfinished_room() else 1)
 }
 
-fn requested_leaver() -> Person? { Person.from_name(try router.query("without")) }
+fn requested_absentee() -> Person? { Person.from_name(try router.query("without")) }
 
 // This is for the browser's Back and Forward.
 task follow_address {
   restart on router.url
 
-  (chosen, leaver) = (requested(), requested_leaver())
-  if chosen != @invitation or leaver != @away { enter(chosen, leaver) }
+  (chosen, person) = (requested(), requested_absentee())
+  if chosen != @invitation or person != @absentee { enter(chosen, person) }
 }
 
-pub fn accept(chosen: Invitation, without: Person? = none) {
+pub fn accept(chosen: Invitation, absentee: Person? = none) {
   // This is where Back will lead, and an address that names no room moves on as you finish them.
-  router.replace(@invitation.address(without: @away))
-  if chosen == @invitation and without == @away { return restart() }
-  enter(chosen, without)
-  router.push(chosen.address(without: @away))
+  router.replace(@invitation.address(absentee: @absentee))
+  if chosen == @invitation and absentee == @absentee { return restart() }
+  enter(chosen, absentee)
+  router.push(chosen.address(absentee: @absentee))
 }
 
-fn enter(chosen: Invitation, leaver: Person?) {
+fn enter(chosen: Invitation, absentee: Person?) {
   settle()
   if chosen != @invitation { @venue = chosen.venue() }
   @invitation = chosen
-  @game = Game(@venue.puzzle_without(leaver))
+  @game = Game(@venue.puzzle_without(absentee))
   @remark = narrator.opening
   @hint = none
 }
@@ -90,7 +90,7 @@ fn play(moves: [Move]) {
   if moves.is_empty() or before.status != :mingling { return }
   _ = @game.play(moves)
   show(film.shoot(before, moves))
-  if @game.now.party.status == :gone and @away is none and @invitation is :room(number) {
+  if @game.now.party.status == :gone and @absentee is none and @invitation is :room(number) {
     progress.record(number, @game.now)
   }
 }

@@ -26,14 +26,15 @@ pub type Move = step(Direction) | wave(Direction)
 pub type Reaction = fooled(Int) | chats(Int) | looks_elsewhere(Int) | waiter_ignores | nobody_there
 pub type Status = mingling | cornered(Int) | gone
 
-// If a guest has been sent home, `away` is the place that they had in the full room's list.
+// A guest who has been sent home is the absentee, and `absentee_index` is the place that they had
+// in the full room's list.
 pub type Party {
   pub readonly room: Room,
   pub readonly you: Square,
   pub readonly guests: List<Guest>,
   pub readonly waiter: Waiter?,
   pub readonly status: Status,
-  pub readonly away: Int? = none,
+  pub readonly absentee_index: Int? = none,
 }
   // Everyone has a square of floor to themselves.
   claim @room.is_floor(@you)
@@ -82,19 +83,19 @@ pub fn Party.of(room: Room, you: Square, guests: List<Guest>, waiter: Waiter? = 
 }
 
 // The same party with one guest sent home. Only one is ever away.
-pub fn Party.without(self, leaver: Int) -> Party {
-  require @status == :mingling and @away is none and 0 <= leaver < @guests.size
+pub fn Party.without(self, index: Int) -> Party {
+  require @status == :mingling and @absentee_index is none and 0 <= index < @guests.size
 
   claim result.room == @room and result.you == @you and result.waiter == @waiter
-  claim result.status == :mingling and result.away == leaver
+  claim result.status == :mingling and result.absentee_index == index
   claim result.guests.size == @guests.size - 1
   claim every i, guest in result.guests {
-    guest == @guests[if i < leaver { i } else { i + 1 }]
+    guest == @guests[if i < index { i } else { i + 1 }]
   }
 
-  claim every guest in result.guests { guest.at != @guests[leaver].at }
+  claim every guest in result.guests { guest.at != @guests[index].at }
 
-  Party { ..self, guests: @guests[..leaver] + @guests[leaver + 1..], away: leaver }
+  Party { ..self, guests: @guests[..index] + @guests[index + 1..], absentee_index: index }
 }
 
 pub fn Party.is_all_pink(self) -> Bool { @guests.all(guest => guest.is_pink) }
@@ -129,7 +130,9 @@ pub fn Party.is_passable(self, square: Square) -> Bool {
 pub fn Party.play(edit self, move: Move) -> Bool {
   claim if not result { identical(self, old self) }
   claim if old @status != :mingling { not result }
-  claim @room == old @room and @guests.size == old @guests.size and @away == old @away
+  claim @room == old @room
+    and @guests.size == old @guests.size
+    and @absentee_index == old @absentee_index
 
   // A wave is always made, and on the spot. A step takes you one square, if nothing stops it.
   claim if old @status == :mingling {

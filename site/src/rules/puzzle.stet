@@ -28,12 +28,12 @@ pub fn Puzzle.solved(start: Party) -> Puzzle? {
 }
 
 // This is none if the others would be left with no way out.
-pub fn Puzzle.without(self, leaver: Int) -> Puzzle? {
-  require @start.away is none and 0 <= leaver < @start.guests.size
+pub fn Puzzle.without(self, index: Int) -> Puzzle? {
+  require @start.absentee_index is none and 0 <= index < @start.guests.size
 
-  claim if result is some(puzzle) { puzzle.start == @start.without(leaver) }
+  claim if result is some(puzzle) { puzzle.start == @start.without(index) }
 
-  Puzzle.solved(@start.without(leaver))
+  Puzzle.solved(@start.without(index))
 }
 
 fn wave_count(moves: [Move]) -> Int { moves.count(move => move is :wave(_)) }

@@ -33,17 +33,19 @@ fn invited(room: Room, index: Int) -> Person {
 
 // Those who stay keep the faces that they have in the full room.
 pub fn guest(party: Party, index: Int) -> Person {
-  invited(party.room, if party.away is some(away) and away <= index { index + 1 } else { index })
+  is_after_gap = party.absentee_index is some(gap) and gap <= index
+  invited(party.room, if is_after_gap { index + 1 } else { index })
 }
 
 pub fn guests(party: Party) -> List<Person> {
   List.filled_by(party.guests.size, i => guest(party, i))
 }
 
-pub fn gone_home(party: Party) -> Person? {
-  claim (result is none) == (party.away is none)
+// The guest who has been sent home, if any.
+pub fn absentee(party: Party) -> Person? {
+  claim (result is none) == (party.absentee_index is none)
 
-  invited(party.room, try party.away)
+  invited(party.room, try party.absentee_index)
 }
 
 // The guest or the waiter on this square.
@@ -52,16 +54,18 @@ pub fn standing_on(party: Party, square: Square) -> Person? {
 }
 
 // Nobody who stays takes on another's name or face.
-pub proof fn faces_are_kept(full: Party, leaver: Int, was: Int, now: Int) {
-  require full.status == :mingling and full.away is none and 0 <= leaver < full.guests.size
+pub proof fn faces_are_kept(full: Party, absentee_index: Int, was: Int, now: Int) {
+  require full.status == :mingling
+    and full.absentee_index is none
+    and 0 <= absentee_index < full.guests.size
   require 0 <= was < full.guests.size and 0 <= now < full.guests.size - 1
 
-  spec rest = full.without(leaver)
+  spec rest = full.without(absentee_index)
   claim if rest.guests[now].at == full.guests[was].at { guest(rest, now) == guest(full, was) }
 }
 
 // No move changes anyone's face, or brings back a guest who has gone home.
 pub proof fn faces_last(before: Party, move: Move, i: Int) {
   claim guest(before.after_one(move), i) == guest(before, i)
-  claim gone_home(before.after_one(move)) == gone_home(before)
+  claim absentee(before.after_one(move)) == absentee(before)
 }

@@ -12,14 +12,14 @@ test "whoever goes home, everyone else starts as they did, and keeps their face 
   puzzle = any_room().venue().puzzle
   full = puzzle.start
   people = guests(full)
-  for leaver, person in people {
-    practice = puzzle.without(leaver) else continue
+  for index, person in people {
+    practice = puzzle.without(index) else continue
     start = practice.start
     expect (start.room, start.you, start.waiter) == (full.room, full.you, full.waiter)
     expect start.guests == full.guests.filter(it => standing_on(full, it.at) != person)
     expect start.guests.all(it => standing_on(start, it.at) == standing_on(full, it.at))
 
     end = start.after(practice.solution)
-    expect guests(end) == people.filter(it => it != person) and gone_home(end) == person
+    expect guests(end) == people.filter(it => it != person) and absentee(end) == person
   }
 }

@@ -27,18 +27,18 @@ pub fn Invitation.from_words(typed: Str, crowd: Crowd) -> Invitation? {
     for other in others.words() { words = words.replace(other, plain) }
   }
 
-  Invitation.from_seed(unicode.nfc(unicode.lower(words)), crowd)
+  Invitation.from_link(unicode.nfc(unicode.lower(words)), crowd)
 }
 
-// This reads a link. It can't be as lenient as `from_words`, or a link that's been shared could
+// This can't be as lenient as `from_words`, or a link that's been shared could
 // change its room.
-pub fn Invitation.from_seed(written: Str, crowd: Crowd) -> Invitation? {
+pub fn Invitation.from_link(written: Str, crowd: Crowd) -> Invitation? {
   seed = unicode.lower(unicode.trim(written))
   if seed.is_empty() { none } else { :gatecrash(seed, crowd) }
 }
 
-pub fn Invitation.address(self, without: Person? = none) -> Href {
-  match (self, without) {
+pub fn Invitation.address(self, absentee: Person? = none) -> Href {
+  match (self, absentee) {
     (:room(number), none) => "?room={number}"
     (:room(number), some(person)) => "?room={number}&without={person.name}"
     (:gatecrash(seed, crowd), none) => "?seed={seed}&crowd={crowd.name}"
@@ -79,12 +79,12 @@ pub fn Invitation.venue(self) -> Venue {
   }
 }
 
-// This is the full room unless `leaver` is one of its guests, and it can be solved without them.
-pub fn Venue.puzzle_without(self, leaver: Person?) -> Puzzle {
-  claim if leaver is none { result == @puzzle }
-  claim result == @puzzle or cast.gone_home(result.start) == leaver
+// This is the full room unless `absentee` is one of its guests, and it can be solved without them.
+pub fn Venue.puzzle_without(self, absentee: Person?) -> Puzzle {
+  claim if absentee is none { result == @puzzle }
+  claim result == @puzzle or cast.absentee(result.start) == absentee
 
-  index = cast.guests(@puzzle.start).find_where(guest => guest == leaver) else return @puzzle
+  index = cast.guests(@puzzle.start).find_where(guest => guest == absentee) else return @puzzle
   @puzzle.without(index) else @puzzle
 }
 

@@ -6,13 +6,13 @@ pub fn any_room() -> Invitation {
 
 test "a link keeps its seed as it was spelled, and so keeps its room" {
   seed = each("nan’s trifle", "damp  flan", "cre\u{300}me")
-  expect Invitation.from_seed(seed, :cosy) == Invitation.gatecrash(seed, :cosy)
+  expect Invitation.from_link(seed, :cosy) == Invitation.gatecrash(seed, :cosy)
 }
 
 test "whatever is typed, its link reads back as the same seed" (typed: Text) {
   chosen = Invitation.from_words(typed, :cosy)
   expect (chosen is none) == unicode.trim(typed).is_empty()
-  if chosen is some(:gatecrash(seed, _)) { expect Invitation.from_seed(seed, :cosy) == chosen }
+  if chosen is some(:gatecrash(seed, _)) { expect Invitation.from_link(seed, :cosy) == chosen }
 }
 
 // Each row is a piece of a seed, and the other ways of typing it that README.md lists. The accent
@@ -36,7 +36,7 @@ test "any mix of the spellings that count as alike gives one seed" (scraps: List
   }
 
   expect Invitation.from_words(typed, :cosy)
-    == Invitation.from_seed(unicode.nfc(unicode.lower(plain)), :cosy)
+    == Invitation.from_link(unicode.nfc(unicode.lower(plain)), :cosy)
 }
 
 test "each of those spellings is folded when it's typed, and never in a link" {
@@ -44,7 +44,7 @@ test "each of those spellings is folded when it's typed, and never in a link" {
   for other in scrap.others.words() {
     expect Invitation.from_words("ΑΣ{other}α", :cosy)
       == Invitation.from_words("ΑΣ{scrap.plain}α", :cosy)
-    expect Invitation.from_seed(other, :cosy) == Invitation.gatecrash(unicode.lower(other), :cosy)
+    expect Invitation.from_link(other, :cosy) == Invitation.gatecrash(unicode.lower(other), :cosy)
   }
 }
 

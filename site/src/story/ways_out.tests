@@ -81,9 +81,9 @@ test "you can leave a seed's room in the same way" {
 test "a guest can go home exactly when one wave each would still do, and you can then leave" {
   set_time_limit(300s)
   full = any_room().venue().puzzle
-  for leaver in 0..full.start.guests.size {
-    endings = triumphs(full.start.without(leaver))
-    expect (full.without(leaver) is none) == endings.is_empty()
+  for index in 0..full.start.guests.size {
+    endings = triumphs(full.start.without(index))
+    expect (full.without(index) is none) == endings.is_empty()
     expect endings.all(party => wanderings(party).any(it => it.status == :gone))
   }
 }

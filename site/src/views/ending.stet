@@ -15,7 +15,7 @@ pub view Ending() {
   match party.status {
     :mingling => {}
     :cornered(i) => <Cornered by={cast.guest(party, i)}/>
-    :gone => if session.away is none { <Escaped/> } else { <Practiced/> }
+    :gone => if session.absentee is none { <Escaped/> } else { <Practiced/> }
   }
 }
 

@@ -8,8 +8,8 @@ pub view SendHome(on.choose) {
   live full = session.venue.puzzle
   live can_go = List.filled_by(@full.start.guests.size, i => @full.without(i) is not none)
 
-  fn choose(leaver: Person?) {
-    if leaver != session.away { session.accept(session.invitation, without: leaver) }
+  fn choose(absentee: Person?) {
+    if absentee != session.absentee { session.accept(session.invitation, absentee: absentee) }
     on.choose()
   }
 
@@ -32,13 +32,13 @@ pub view SendHome(on.choose) {
       <li>
         <button
           disabled={not @can_go[i]}
-          aria-current={if session.away == person { "true" }}
+          aria-current={if session.absentee == person { "true" }}
           on.click={choose(person)}
         >
           <Portrait person={person} pose={Pose { ..Pose.at_ease(guest), facing: :south }}/>
           {person.called}
         </button>
-        if session.away == person {
+        if session.absentee == person {
           <small>"gone home"</small>
         } else if not @can_go[i] {
           <small>"has to stay"</small>

@@ -21,10 +21,10 @@ view Page() {
     </header>
     <div class="briefing">
       <hgroup class="slab">
-        <small>{session.invitation.caption()}</small>
+        <small>{session.visit.invitation.caption()}</small>
         <h2>{session.venue.title}</h2>
         <p>
-          if session.absentee is some(person) {
+          if session.visit.absentee is some(person) {
             "{person.called} has gone home."
           } else {
             {session.venue.advice}

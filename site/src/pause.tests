@@ -8,6 +8,7 @@ import ./rules/grid { Direction, Square }
 import ./rules/party { Party }
 import ./story/cast
 import ./story/invitation { Invitation }
+import ./visit { Visit }
 
 with test_tabs
 
@@ -170,7 +171,7 @@ test "a hasty wave, pressed once or twice, moves a guest only by the arrow that 
     (is_click, is_doubled) = (n % 2 == 0, n >= 2)
     guest = case.start.guests[case.second]
     who = cast.guest(case.start, case.second).name
-    tab = open_quietly("/{Invitation.gatecrash(case.seed, :lively).address()}")
+    tab = open_quietly("/{Visit(:gatecrash(case.seed, :lively)).address()}")
     click_each(tab, case.from.label())
     tab.press(wave_key(case.start.guests[case.first].facing.opposite()))
     wait(Duration.from_ms(rng.below(3800)))

@@ -2,25 +2,23 @@
 import router
 import ./progress
 import ./rules/game { Game }
-import ./rules/generator { Crowd }
 import ./rules/grid { Direction, Square }
 import ./rules/hint { Hint }
 import ./rules/party { Move, Party }
 import ./settings
 import ./speaker
-import ./story/cast { Person }
+import ./story/cast
 import ./story/film { Frame }
-import ./story/invitation { Invitation }
 import ./story/narrator
 import ./story/response { Response }
 import ./story/soundtrack
+import ./visit { Visit }
 
-pub var invitation = requested()
-pub var venue = @invitation.venue()
-pub var game = Game(@venue.puzzle_without(requested_absentee()))
+pub var venue = Visit.from_address().invitation.venue()
+pub var game = Game(@venue.puzzle_without(Visit.from_address().absentee))
 
-// While a guest is away, the game is only practice.
-pub live absentee = cast.absentee(@game.now.party)
+// This goes by the game, since an address may ask to do without someone who has to stay.
+pub live visit = Visit(@venue.invitation, absentee: cast.absentee(@game.now.party))
 
 // The game is always up to date. While a move is being shown, the picture lags behind it.
 var moving_frame: Frame? = none
@@ -31,37 +29,26 @@ pub live is_settled = @moving_frame is none
 pub var remark: Text = narrator.opening
 pub var hint: Hint? = none
 
-// An address that names no room leads to the first one that hasn't been finished.
-fn requested() -> Invitation {
-  crowd = Crowd.from_name(router.query("crowd") else "") else Crowd.lively
-  Invitation.from_link(router.query("seed") else "", crowd)
-    else Invitation.to_room(router.query("room")?.to_int() else 0)
-    else Invitation.room(progress.first_unfinished_room() else 1)
-}
-
-fn requested_absentee() -> Person? { Person.from_name(try router.query("without")) }
-
 // This is for the browser's Back and Forward.
 task follow_address {
   restart on router.url
 
-  (chosen, person) = (requested(), requested_absentee())
-  if chosen != @invitation or person != @absentee { enter(chosen, person) }
+  requested = Visit.from_address()
+  if requested != @visit { enter(requested) }
 }
 
-pub fn accept(chosen: Invitation, absentee: Person? = none) {
+pub fn accept(chosen: Visit) {
   // This is where Back will lead, and an address that names no room moves on as you finish them.
-  router.replace(@invitation.address(absentee: @absentee))
-  if chosen == @invitation and absentee == @absentee { return restart() }
-  enter(chosen, absentee)
-  router.push(chosen.address(absentee: @absentee))
+  router.replace(@visit.address())
+  if chosen == @visit { return restart() }
+  enter(chosen)
+  router.push(@visit.address())
 }
 
-fn enter(chosen: Invitation, absentee: Person?) {
+fn enter(chosen: Visit) {
   settle()
-  if chosen != @invitation { @venue = chosen.venue() }
-  @invitation = chosen
-  @game = Game(@venue.puzzle_without(absentee))
+  if chosen.invitation != @venue.invitation { @venue = chosen.invitation.venue() }
+  @game = Game(@venue.puzzle_without(chosen.absentee))
   @remark = narrator.opening
   @hint = none
 }
@@ -90,7 +77,9 @@ fn play(moves: [Move]) {
   if moves.is_empty() or before.status != :mingling { return }
   _ = @game.play(moves)
   show(film.shoot(before, moves))
-  if @game.now.party.status == :gone and @absentee is none and @invitation is :room(number) {
+  if @game.now.party.status == :gone
+      and @visit.absentee is none
+      and @visit.invitation is :room(number) {
     progress.record(number, @game.now)
   }
 }

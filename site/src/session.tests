@@ -4,6 +4,7 @@ import test_tabs { BrowserTab, css, open_tab }
 import ./helpers/picture { check_picture, is_pink, square_of, way_of }
 import ./helpers/player { chances, click_each, open_quietly, press_each, wave_key }
 import ./rules/walk { Reach }
+import ./story/invitation { Invitation }
 
 with test_tabs
 
@@ -83,7 +84,7 @@ test "whatever you do, the picture shows the position, and even a pink guest fol
   )
   var rng = random.new(seed)
   var player = Player {
-    tab: open_quietly("/{chosen.address()}"),
+    tab: open_quietly("/{Visit(chosen).address()}"),
     visited: [Visited { party: chosen.venue().puzzle.start }],
   }
 

@@ -1,4 +1,4 @@
-// Which room to play. It's kept in the page's address, so that it can be sent to someone.
+// Names a room, by its number or by its seed, and makes it.
 import unicode
 import ../rules/generator { Crowd }
 import ../rules/puzzle { Puzzle }
@@ -37,16 +37,6 @@ pub fn Invitation.from_link(written: Str, crowd: Crowd) -> Invitation? {
   if seed.is_empty() { none } else { :gatecrash(seed, crowd) }
 }
 
-pub fn Invitation.address(self, absentee: Person? = none) -> Href {
-  match (self, absentee) {
-    (:room(number), none) => "?room={number}"
-    (:room(number), some(person)) => "?room={number}&without={person.name}"
-    (:gatecrash(seed, crowd), none) => "?seed={seed}&crowd={crowd.name}"
-    (:gatecrash(seed, crowd), some(person)) =>
-      "?seed={seed}&crowd={crowd.name}&without={person.name}"
-  }
-}
-
 pub fn Invitation.caption(self) -> Text {
   match self {
     :room(number) => "Room {number} of {chapters.size}"
@@ -57,13 +47,14 @@ pub fn Invitation.caption(self) -> Text {
 // A seed's walls are painted like one of the first twelve rooms, however many more there are.
 const seed_paints = 12
 
-pub data Venue { title: Text, advice: Text, paint: Literal, puzzle: Puzzle }
+pub data Venue { invitation: Invitation, title: Text, advice: Text, paint: Literal, puzzle: Puzzle }
 
 pub fn Invitation.venue(self) -> Venue {
   match self {
     :room(number) => {
       chapter = chapters[number - 1]
       Venue {
+        invitation: self,
         title: chapter.title,
         advice: chapter.advice,
         paint: chapter.paint,
@@ -71,6 +62,7 @@ pub fn Invitation.venue(self) -> Venue {
       }
     }
     :gatecrash(seed, crowd) => Venue {
+      invitation: self,
       title: "“{seed}”",
       advice: "You weren't even invited. Send a friend this page's address, and they'll get the same room.",
       paint: chapters[seed.bytes.sum(byte => Int(byte)) % seed_paints].paint,

@@ -6,6 +6,7 @@ import ../session
 import ../story/cast { Person }
 import ../story/invitation { Invitation, random_seed }
 import ../story/narrator
+import ../visit { Visit }
 
 pub view Ending() {
   if not session.is_settled { return }
@@ -15,7 +16,7 @@ pub view Ending() {
   match party.status {
     :mingling => {}
     :cornered(i) => <Cornered by={cast.guest(party, i)}/>
-    :gone => if session.absentee is none { <Escaped/> } else { <Practiced/> }
+    :gone => if session.visit.absentee is none { <Escaped/> } else { <Practiced/> }
   }
 }
 
@@ -43,13 +44,15 @@ view Escaped() {
         "Somebody had to wave twice, though. It can be done with one wave each."
       }
     </p>
-    if next_room() is none and session.invitation is :room(_) {
+    if next_room() is none and session.visit.invitation is :room(_) {
       <p>"That's the whole party. Nobody will ever speak of it again."</p>
     }
     <footer>
       <button on.click={session.restart()}>"Play again"</button>
       if next_room() is some(next) {
-        <button class="primary" autofocus on.click={session.accept(next)}>"Next room"</button>
+        <button class="primary" autofocus on.click={session.accept(Visit(next))}>
+          "Next room"
+        </button>
       } else {
         <button class="primary" autofocus on.click={gatecrash_another()}>"Another party"</button>
       }
@@ -63,7 +66,7 @@ view Practiced() {
     <p>"Out in {session.game.now.turns} turns. It earns no star, and no result is saved."</p>
     <footer>
       <button on.click={session.restart()}>"Play again"</button>
-      <button class="primary" autofocus on.click={session.accept(session.invitation)}>
+      <button class="primary" autofocus on.click={session.accept(Visit(session.visit.invitation))}>
         "Now with everyone"
       </button>
     </footer>
@@ -72,11 +75,11 @@ view Practiced() {
 
 // After the last room come any that were skipped.
 fn next_room() -> Invitation? {
-  :room(number) = session.invitation else return none
+  :room(number) = session.visit.invitation else return none
   Invitation.to_room(number + 1) else Invitation.room(try progress.first_unfinished_room())
 }
 
 fn gatecrash_another() {
-  crowd = if session.invitation is :gatecrash(_, same) { same } else { Crowd.heaving }
-  session.accept(:gatecrash(random_seed(), crowd))
+  crowd = if session.visit.invitation is :gatecrash(_, same) { same } else { Crowd.heaving }
+  session.accept(Visit(:gatecrash(random_seed(), crowd)))
 }

@@ -3,14 +3,20 @@ import locale
 import ../rules/generator { Crowd }
 import ../session
 import ../story/invitation { Invitation, random_seed }
+import ../visit { Visit }
 
 pub view Gatecrash(on.choose) {
   var seed = random_seed()
-  var crowd = if session.invitation is :gatecrash(_, current) { current } else { Crowd.lively }
+  var crowd = if session.visit.invitation is :gatecrash(_, current) {
+    current
+  } else {
+    Crowd.lively
+  }
+
   live chosen = Invitation.from_words(@seed, @crowd)
 
   fn go_in() {
-    session.accept(@chosen else return)
+    session.accept(Visit(@chosen else return))
     on.choose()
   }
 

@@ -3,22 +3,22 @@ import ../art/miniature { Miniature, Star }
 import ../progress
 import ../session
 import ../story/evening
-import ../story/invitation { Invitation }
+import ../visit { Visit }
 
 pub view Rooms(on.choose) {
   <ol class="rooms">
     for i, chapter in evening.chapters key i {
-      invitation = Invitation.room(i + 1)
+      visit = Visit(:room(i + 1))
       best = progress.best(i + 1)
       <li>
         <a
-          href={invitation.address()}
-          aria-current={if invitation == session.invitation { "page" }}
+          href={visit.address()}
+          aria-current={if visit.invitation == session.visit.invitation { "page" }}
           on.click={
             // These ask the browser for another tab or window.
             if event.ctrl or event.meta or event.shift { return }
             event.prevent_default()
-            session.accept(invitation)
+            session.accept(visit)
             on.choose()
           }
         >

@@ -3,13 +3,15 @@ import ../art/figure { Portrait }
 import ../session
 import ../story/cast { Person }
 import ../story/pose { Pose }
+import ../visit { Visit }
 
 pub view SendHome(on.choose) {
   live full = session.venue.puzzle
   live can_go = List.filled_by(@full.start.guests.size, i => @full.without(i) is not none)
 
   fn choose(absentee: Person?) {
-    if absentee != session.absentee { session.accept(session.invitation, absentee: absentee) }
+    chosen = Visit { ..session.visit, absentee }
+    if chosen != session.visit { session.accept(chosen) }
     on.choose()
   }
 
@@ -32,13 +34,13 @@ pub view SendHome(on.choose) {
       <li>
         <button
           disabled={not @can_go[i]}
-          aria-current={if session.absentee == person { "true" }}
+          aria-current={if session.visit.absentee == person { "true" }}
           on.click={choose(person)}
         >
           <Portrait person={person} pose={Pose { ..Pose.at_ease(guest), facing: :south }}/>
           {person.called}
         </button>
-        if session.absentee == person {
+        if session.visit.absentee == person {
           <small>"gone home"</small>
         } else if not @can_go[i] {
           <small>"has to stay"</small>

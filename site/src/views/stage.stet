@@ -8,7 +8,7 @@ pub view Stage() {
   turns = session.game.now.turns
 
   <section class="stage">
-    <div class="set"><Board key={(session.invitation, session.absentee)}/><Ending/></div>
+    <div class="set"><Board key={session.visit}/><Ending/></div>
     <p class="remark" role="status">{session.remark}</p>
     <div class="controls">
       <button disabled={not session.game.can_undo()} on.click={session.undo()}>

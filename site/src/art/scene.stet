@@ -1,6 +1,7 @@
-// The picture of one frame.
+// The parts of the picture of one frame, which views/board.stet stacks up.
 import ../rules/grid { Direction }
 import ../rules/party { Party }
+import ../rules/room { Piece }
 import ../story/film { Frame }
 import ./figure { Figure }
 import ./furniture
@@ -21,29 +22,22 @@ pub view Backdrop(party: Party, paint: Literal) {
   if party.status == :mingling { <Sightlines party={party}/> }
 }
 
-// `person` draws someone as a Performer. The children go over the guests, and under their arrows,
-// which nothing may cover.
-pub view Foreground(frame: Frame, person: view(Actor), children: view()) {
+// All that's over the people and the furniture. Nothing may cover the arrows.
+pub view Overlay(frame: Frame) {
   party = frame.party
 
-  <g
-    style.--mingling={if frame.beat is :reply(_, :pause | :glance) { "paused" } else { "running" }}
-  >
-    <Occupants frame={frame} person={person}/>
-    children()
-    for i, guest in party.guests key i {
-      if party.status != :mingling { continue }
-      <g class="marks" data-guest={i} transform={layout.stand_on(guest.at)}>
-        <marks.ShuffleMark party={party} guest={guest}/>
-      </g>
-    }
-    if party.waiter is some(waiter) {
-      <g class="route" transform={layout.stand_on(waiter.at)}>
-        <marks.HeadingMark way={waiter.heading}/>
-      </g>
-    }
-    if frame.beat is :reply(i, :pause | :glance | :blush) { <Spotlight party={party} guest={i}/> }
-  </g>
+  for i, guest in party.guests key i {
+    if party.status != :mingling { continue }
+    <g class="marks" data-guest={i} transform={layout.stand_on(guest.at)}>
+      <marks.ShuffleMark party={party} guest={guest}/>
+    </g>
+  }
+  if party.waiter is some(waiter) {
+    <g class="route" transform={layout.stand_on(waiter.at)}>
+      <marks.HeadingMark way={waiter.heading}/>
+    </g>
+  }
+  if frame.beat is :reply(i, :pause | :glance | :blush) { <Spotlight party={party} guest={i}/> }
 }
 
 // The inner <svg> cuts these off at the edge of the floor.
@@ -67,21 +61,8 @@ view Sightlines(party: Party) {
   </svg>
 }
 
-// Rows are drawn from the back, so that nearer things cover farther ones.
-view Occupants(frame: Frame, person: view(Actor)) {
-  room = frame.party.room
-  actors = staging.everyone(frame).sorted_by(actor => actor.at.1)
-
-  for row in 0..room.height {
-    for piece in room.furniture if piece.at.y == row key piece.at.x {
-      <g class="piece" transform={layout.stand_on(piece.at)}>
-        <furniture.Model kind={piece.kind}/>
-      </g>
-    }
-    for actor in actors if actor.at.1 / layout.square_depth == row key actor.person {
-      person(actor)
-    }
-  }
+pub view Furnishing(piece: Piece) {
+  <g class="piece" transform={layout.stand_on(piece.at)}><furniture.Model kind={piece.kind}/></g>
 }
 
 pub view Performer(actor: Actor) {

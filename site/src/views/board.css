@@ -10,14 +10,16 @@
   -webkit-tap-highlight-color: transparent;
 }
 
-/* Of all that's drawn over the squares, only the people take clicks. */
-.foreground, .foreground rect { pointer-events: none }
+/* A target takes clicks on all that's in it, apart from what only lights up. */
 .target { cursor: pointer; outline: none; pointer-events: auto }
-rect, .landing { fill: transparent }
-.landing { stroke-width: 3; stroke-dasharray: 7 6; stroke-linecap: round; pointer-events: none }
+.foreground, .only-lights-up { pointer-events: none }
+
+/* Tiles and landing rings can't be seen until the pointer is on their target. */
+.tile, .landing { fill: transparent }
+.landing { stroke-width: 3; stroke-dasharray: 7 6; stroke-linecap: round }
 
 @media (hover: hover) {
-  .target:hover rect { fill: #ffffff30 }
+  .target:hover .tile { fill: #ffffff30 }
   .target:hover .landing { fill: #ee3f8630; stroke: #ee3f86 }
 }
 

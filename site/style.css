@@ -1,4 +1,5 @@
 @import "stet/look";
+@import "./phone.css";
 
 @palette { color: #d92e75; gray: warm }
 
@@ -40,7 +41,6 @@ main {
   color: var(--cream);
 }
 
-.stage { position: sticky; top: 1.25rem; align-self: start; min-height: calc(100dvh - 2.5rem) }
 .masthead { grid-area: masthead }
 .masthead h1, .masthead h1 svg { display: block; width: 100%; margin: 0 }
 .premise { margin: 0.6rem 0 0; font: italic 1.05rem / 1.35 var(--font-story); color: var(--faded) }
@@ -83,33 +83,10 @@ button:enabled:active { scale: 1.05 0.9 }
   .legend { font-size: 0.8rem }
 }
 
-/* The stage may be taller than this window, and then has to scroll with the page. */
-@media (height < 28rem) { .stage { position: static } }
-
 @media (hover: none) { .keys { display: none } }
 
 @media (width < 52rem) and (orientation: landscape) {
   main { grid-template-columns: 13rem minmax(0, 1fr); column-gap: 1rem; padding-inline: 1rem }
-}
-
-/* Under 33rem, the widest room doesn't fit beside the briefing. */
-@media (width < 52rem) and (orientation: portrait), (width < 33rem) {
-  main {
-    grid-template: "masthead" auto "briefing" auto "stage" 1fr "menu" auto / minmax(0, 1fr);
-    gap: 0.7rem;
-    padding: 0.7rem 0.4rem 1rem;
-  }
-
-  .stage { position: static; align-self: stretch; min-height: 0 }
-  .masthead, .briefing { padding-inline: 0.5rem }
-  .masthead { display: grid; grid-template-columns: 9.5rem 1fr; gap: 0.7rem; align-items: center }
-  .premise { margin: 0; font-size: 0.8rem; line-height: 1.2 }
-  .briefing { gap: 0.6rem; font-size: 0.9rem }
-  .briefing hgroup { padding: 0.6rem 0.9rem }
-  .briefing h2 { font-size: 1.1rem }
-  .legend { text-align: center }
-  .keys { display: none }
-  button { padding-inline: 0.65rem; font-size: 0.9rem }
 }
 
 @media (prefers-reduced-motion: reduce) {

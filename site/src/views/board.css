@@ -22,8 +22,3 @@
   .target:hover .tile { fill: #ffffff30 }
   .target:hover .landing { fill: #ee3f8630; stroke: #ee3f86 }
 }
-
-/* A room that's as deep as it's wide would otherwise push the buttons off a phone's screen. */
-@media (width < 52rem) and (orientation: portrait), (width < 33rem) {
-  .board { contain: none; max-height: min(103vw, 100dvh) }
-}

@@ -33,7 +33,3 @@ footer { display: flex; flex-wrap: wrap; gap: 0.6rem; justify-content: center }
 .escaped h2 { font-size: 1.5rem }
 
 @keyframes plop { from { opacity: 0; scale: 1 0.3 } 70% { opacity: 1; scale: 0.96 1.06 } }
-
-@media (width < 52rem) and (orientation: portrait), (width < 33rem) {
-  .cornered { position: absolute; inset-inline: 0; bottom: calc(100% - 2.5rem) }
-}
